@@ -1,0 +1,14 @@
+# Notes
+
+## Open questions about the spec
+- **What should happen to a file that no name leads to?** A link count that was too high keeps a file after its last name is removed. The spec doesn't say whether to free it. It may be a receipt, so a check keeps it and reports it, and the operator gives it a name or discards it.
+- **Should the tables go in before or after the mismatches are reported?** They go in first, as soon as the scan ends, because a wrong table can destroy receipts for as long as it's in use. There's no check that only reports.
+- **Does the simulated volume have to survive a restart?** It doesn't: it lives in memory, and so does a check's progress.
+
+## Rules that must always hold
+1. A healthy volume never draws a complaint, however calls interleave with the scan.
+2. Each live change is counted exactly once in the shadow tables, even a move across the scan position.
+3. A correction is installed only after the scan has covered everything that it depends on.
+4. A check reports every record that was wrong and no other, and leaves the tables right.
+5. A step never holds up callers for more reads than it was allowed, and a check always gets to its end.
+6. A check never changes a name or a byte of a receipt, and never makes a call fail.
