@@ -1,0 +1,101 @@
+// The volume's primary records: its files and directories. The link counts and the free map can
+// both be worked out from these, so a check trusts them and only reads them.
+
+import ./free_map { Run }
+
+// Refers to a file or a directory of one volume. Once that's gone it refers to nothing, even if
+// its inode has been used again.
+pub type Node { internal index: Size, internal generation: Int }
+
+pub Node is Equal
+
+pub Node is Shown {
+  fn text(self) -> Text { "inode {@index}" }
+}
+
+pub const root = Node { index: 0, generation: 0 }
+
+pub data File { size: Size = 0, runs: List<Run> = [] }
+
+// An entry's position in `entries` is its slot. Removing one moves the last entry into the gap.
+pub data Directory { parent: Node, entries: Map<Text, Node> = Map() }
+
+pub type Inode = vacant | file(File) | directory(Box<Directory>)
+
+pub type Refusal =
+  | gone
+  | not_a_file
+  | not_a_directory
+  | no_such_name
+  | name_taken
+  | not_empty
+  | no_inodes
+
+pub Refusal is Shown {
+  fn text(self) -> Text {
+    match self {
+      :gone => "the file or directory no longer exists"
+      :not_a_file => "that is a directory, not a file"
+      :not_a_directory => "that is a file, not a directory"
+      :no_such_name => "the directory has no such name"
+      :name_taken => "the directory already has that name"
+      :not_empty => "the directory isn't empty"
+      :no_inodes => "the volume has no inodes left"
+    }
+  }
+}
+
+pub type Inodes {
+  capacity: Size,
+
+  // This grows as inodes are first used, and never shrinks.
+  pub readonly all: List<Inode>,
+
+  // How often each inode has been freed. A scan looks one up for every name, so they're kept close
+  // together.
+  generations: List<Int>,
+  vacant: List<Size>,
+}
+
+pub fn Inodes.new(capacity: Size) -> Inodes {
+  top: Inode = :directory(Box.of(Directory { parent: root }))
+  Inodes { capacity, all: [top], generations: [0], vacant: [] }
+}
+
+pub fn Inodes.has(self, node: Node) -> Bool { @generations.get(node.index) == node.generation }
+
+pub fn Inodes.is_directory(self, node: Node) -> Bool {
+  @has(node) and @all[node.index] is :directory(_)
+}
+
+pub fn Inodes.file(self, node: Node) -> edit File fails Refusal {
+  if not @has(node) { fail Refusal.gone }
+  :file(file) = edit @all[node.index] else fail Refusal.not_a_file
+  file
+}
+
+pub fn Inodes.directory(self, node: Node) -> edit Directory fails Refusal {
+  if not @has(node) { fail Refusal.gone }
+  :directory(directory) = edit @all[node.index] else fail Refusal.not_a_directory
+  directory.value
+}
+
+pub fn Inodes.allocate(edit self, take inode: Inode) -> Node {
+  if @vacant.pop() is some(index) {
+    @all[index] = inode
+    return Node { index, generation: @generations[index] }
+  }
+
+  if @all.size >= @capacity { fail Refusal.no_inodes }
+  @all.push(inode)
+  @generations.push(0)
+  Node { index: @all.size - 1, generation: 0 }
+}
+
+pub fn Inodes.free(edit self, node: Node) {
+  require @has(node)
+
+  @all[node.index] = :vacant
+  @generations[node.index] += 1
+  @vacant.push(node.index)
+}

@@ -1,0 +1,37 @@
+fn small_volume() -> Volume {
+  Volume(Geometry { inode_count: 6, block_count: 8, block_size: 4 })
+}
+
+test "a file lasts until its last name is removed" {
+  var volume = small_volume()
+  day = volume.create_directory(root, "day")
+  file = volume.create_file(root, "a")
+  volume.link(day, "b", file)
+  expect volume.link_count(file) == 2 and volume.list(day) == [("b", file)]
+  volume.remove(root, "a")
+  expect volume.link_count(file) == 1 and volume.lookup(day, "b") == file
+  volume.remove(day, "b")
+  expect volume.link_count(file) fails :gone
+}
+
+test "a file that's gone isn't mistaken for the one that takes its inode" {
+  var volume = small_volume()
+  first = volume.create_file(root, "a")
+  volume.remove(root, "a")
+  second = volume.create_file(root, "a")
+  expect second.index == first.index and second != first
+  expect volume.link(root, "b", first) fails :gone
+}
+
+test "calls on names are refused for their own reasons" {
+  var volume = small_volume()
+  day = volume.create_directory(root, "day")
+  file = volume.create_file(day, "a")
+  expect volume.create_file(day, "a") fails :name_taken
+  expect volume.create_file(file, "b") fails :not_a_directory
+  expect volume.link(root, "b", day) fails :not_a_file
+  expect volume.remove(root, "day") fails :not_empty
+  expect volume.remove(root, "night") fails :no_such_name
+  for name in ["b", "c", "d"] { _ = volume.create_file(day, name) }
+  expect volume.create_directory(day, "e") fails :no_inodes
+}
