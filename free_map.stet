@@ -11,6 +11,8 @@ pub data Run { first: u32, count: u8 }
 
 pub fn Run.word(self) -> Size { Int(@first) / word_bits }
 
+pub fn Run.end(self) -> Size { Int(@first) + @count }
+
 // Returns the run's bits within its word.
 pub fn Run.mask(self) -> u64 {
   (u64.max_value() >> (word_bits - Int(@count))) <<% (Int(@first) % word_bits)

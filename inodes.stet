@@ -15,7 +15,27 @@ pub Node is Shown {
 
 pub const root = Node { index: 0, generation: 0 }
 
+// `runs` has just enough blocks for `size` bytes, in order. A run's position there is its slot.
 pub data File { size: Size = 0, runs: List<Run> = [] }
+
+// Adds blocks at the end, as part of the last run if they follow on from it.
+pub fn File.push_run(edit self, run: Run) {
+  if edit @runs.last() is some(last) and last.word() == run.word() and last.end() == run.first {
+    last = Run { first: last.first, count: last.count + run.count }
+  } else {
+    @runs.push(run)
+  }
+}
+
+// Takes at most `limit` blocks off the end of the last run, and returns them.
+pub fn File.pop_run(edit self, limit: Size) -> Run {
+  require limit >= 1
+
+  last = @runs.pop() else panic("a file has enough blocks for its size")
+  if last.count <= limit { return last }
+  @runs.push(Run { first: last.first, count: last.count - u8(limit) })
+  Run { first: u32(last.end() - limit), count: u8(limit) }
+}
 
 // An entry's position in `entries` is its slot. Removing one moves the last entry into the gap.
 pub data Directory { parent: Node, entries: Map<Text, Node> = Map() }
@@ -30,6 +50,8 @@ pub type Refusal =
   | name_taken
   | not_empty
   | no_inodes
+  | no_space
+  | past_end
 
 pub Refusal is Shown {
   fn text(self) -> Text {
@@ -41,6 +63,8 @@ pub Refusal is Shown {
       :name_taken => "the directory already has that name"
       :not_empty => "the directory isn't empty"
       :no_inodes => "the volume has no inodes left"
+      :no_space => "the volume has too few free blocks"
+      :past_end => "the file is shorter than that"
     }
   }
 }

@@ -2,6 +2,7 @@
 
 pub module
 
+import ./blocks { Blocks }
 import ./free_map
 import ./inodes { Directory, File, Inode, Inodes }
 import ./tables { Change, Tables }
@@ -17,12 +18,23 @@ pub data Geometry { inode_count: Size, block_count: BlockCount, block_size: Size
   where inode_count >= 1 and block_size >= 1
 
 // A call that's refused fails with a Refusal, and changes nothing.
-pub type Volume { inodes: Inodes, tables: Tables }
+pub type Volume {
+  inodes: Inodes,
+  blocks: Blocks,
+  tables: Tables,
+
+  // The word of the free map where the next search for space begins.
+  search_from: Size = 0,
+}
 
 pub fn Volume.new(geometry: Geometry) -> Volume {
   var live = Tables.new(geometry.inode_count, geometry.block_count)
   live.apply(:name_added(root.index))
-  Volume { inodes: Inodes.new(geometry.inode_count), tables: live }
+  Volume {
+    inodes: Inodes.new(geometry.inode_count),
+    blocks: Blocks.new(geometry.block_count, geometry.block_size),
+    tables: live,
+  }
 }
 
 pub fn Volume.lookup(self, directory: Node, name: Str) -> Node fails Refusal {
@@ -41,6 +53,13 @@ pub fn Volume.link_count(self, node: Node) -> Int fails Refusal {
   if not @inodes.has(node) { fail Refusal.gone }
   @tables.links[node.index]
 }
+
+// Returns the total that's on record, which is wrong if it has been damaged.
+pub fn Volume.free_blocks(self) -> Int { @tables.free_map.free_count }
+
+pub fn Volume.size(self, file: Node) -> Size fails Refusal { @inodes.file(file).size }
+
+pub fn Volume.read(self, file: Node) -> List<u8> fails Refusal { @blocks.read(@inodes.file(file)) }
 
 pub fn Volume.create_file(edit self, directory: Node, name: Str) -> Node fails Refusal {
   @create(directory, name, :file(File {}))
@@ -73,6 +92,33 @@ pub fn Volume.remove(edit self, directory: Node, name: Str) fails Refusal {
   if is_directory or @tables.links[node.index] == 0 { @free(node) }
 }
 
+pub fn Volume.append(edit self, file: Node, bytes: [u8]) fails Refusal {
+  size = @size(file)
+  needed = @blocks.needed_for(size + bytes.size) - @blocks.needed_for(size)
+  runs = @tables.free_map.find_space(needed, @search_from) else fail Refusal.no_space
+  for run in runs {
+    @inodes.file(file).push_run(run)
+    @apply(:run_added(run))
+    @search_from = run.word()
+  }
+
+  @inodes.file(file).size += bytes.size
+  @blocks.write_end(@inodes.file(file), bytes)
+}
+
+// Keeps the first `size` bytes of a file.
+pub fn Volume.truncate(edit self, file: Node, size: Size) fails Refusal {
+  if size > @size(file) { fail Refusal.past_end }
+  var excess = @blocks.needed_for(@size(file)) - @blocks.needed_for(size)
+  while excess > 0 {
+    run = @inodes.file(file).pop_run(excess)
+    @apply(:run_removed(run))
+    excess -= run.count
+  }
+
+  @inodes.file(file).size = size
+}
+
 fn Volume.require_unused(self, directory: Node, name: Str) {
   if @inodes.directory(directory).entries.has(name) { fail Refusal.name_taken }
 }
@@ -88,6 +134,7 @@ fn Volume.remove_entry(edit self, directory: Node, name: Str) {
 }
 
 fn Volume.free(edit self, node: Node) {
+  if not @is_directory(node) { @truncate(node, 0) }
   @apply(:inode_freed(node.index))
   @inodes.free(node)
 }

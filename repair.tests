@@ -35,3 +35,39 @@ test "calls on names are refused for their own reasons" {
   for name in ["b", "c", "d"] { _ = volume.create_file(day, name) }
   expect volume.create_directory(day, "e") fails :no_inodes
 }
+
+test "a file reads back what was appended, across blocks that aren't next to each other" {
+  var volume = small_volume()
+  a = volume.create_file(root, "a")
+  b = volume.create_file(root, "b")
+  volume.append(a, "KES 5")
+  volume.append(b, "KES 70")
+  volume.append(a, "00 to Wanjiru")
+  expect volume.read(a) == "KES 500 to Wanjiru".bytes and volume.read(b) == "KES 70".bytes
+  expect volume.free_blocks() == 1
+
+  volume.truncate(a, 7)
+  volume.append(a, "0")
+  expect volume.read(a) == "KES 5000".bytes and volume.free_blocks() == 4
+  volume.remove(root, "b")
+  expect volume.free_blocks() == 6
+}
+
+test "an append that doesn't fit changes nothing" {
+  var volume = small_volume()
+  file = volume.create_file(root, "a")
+  volume.append(file, "abc")
+  expect volume.append(file, "x".repeat(30)) fails :no_space
+  expect volume.truncate(file, 4) fails :past_end
+  expect volume.read(file) == "abc".bytes and volume.free_blocks() == 7
+  volume.append(file, "x".repeat(29))
+  expect volume.free_blocks() == 0
+}
+
+test "a volume with no blocks holds empty files" {
+  var volume = Volume(Geometry { inode_count: 2, block_count: 0, block_size: 1 })
+  file = volume.create_file(root, "a")
+  volume.append(file, "")
+  expect volume.append(file, "x") fails :no_space
+  expect volume.read(file).is_empty()
+}
