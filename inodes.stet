@@ -49,6 +49,7 @@ pub type Refusal =
   | no_such_name
   | name_taken
   | not_empty
+  | into_itself
   | no_inodes
   | no_space
   | past_end
@@ -62,6 +63,7 @@ pub Refusal is Shown {
       :no_such_name => "the directory has no such name"
       :name_taken => "the directory already has that name"
       :not_empty => "the directory isn't empty"
+      :into_itself => "a directory can't be moved into itself"
       :no_inodes => "the volume has no inodes left"
       :no_space => "the volume has too few free blocks"
       :past_end => "the file is shorter than that"
@@ -102,6 +104,13 @@ pub fn Inodes.directory(self, node: Node) -> edit Directory fails Refusal {
   if not @has(node) { fail Refusal.gone }
   :directory(directory) = edit @all[node.index] else fail Refusal.not_a_directory
   directory.value
+}
+
+// Says whether a directory is `ancestor` or lies anywhere below it.
+pub fn Inodes.is_within(self, directory: Node, ancestor: Node) -> Bool fails Refusal {
+  var at = directory
+  while at != ancestor and at != root { at = @directory(at).parent }
+  at == ancestor
 }
 
 pub fn Inodes.allocate(edit self, take inode: Inode) -> Node {

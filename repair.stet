@@ -92,6 +92,25 @@ pub fn Volume.remove(edit self, directory: Node, name: Str) fails Refusal {
   if is_directory or @tables.links[node.index] == 0 { @free(node) }
 }
 
+// Moves a name. As in POSIX, a file replaces a file and a directory replaces an empty directory,
+// and nothing happens if both names already lead to the same node.
+pub fn Volume.rename(edit self, from: Node, name: Str, to: Node, new_name: Str) fails Refusal {
+  node = @lookup(from, name)
+  replaced = @inodes.directory(to).entries.get(new_name)
+  if replaced == node { return }
+
+  is_directory = @is_directory(node)
+  if is_directory and @inodes.is_within(to, node) { fail Refusal.into_itself }
+  if replaced is some(other) {
+    if is_directory { _ = @inodes.directory(other) } else { _ = @inodes.file(other) }
+    @remove(to, new_name)
+  }
+
+  @remove_entry(from, name)
+  @add_entry(to, new_name, node)
+  if is_directory { @inodes.directory(node).parent = to }
+}
+
 pub fn Volume.append(edit self, file: Node, bytes: [u8]) fails Refusal {
   size = @size(file)
   needed = @blocks.needed_for(size + bytes.size) - @blocks.needed_for(size)

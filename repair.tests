@@ -71,3 +71,27 @@ test "a volume with no blocks holds empty files" {
   expect volume.append(file, "x") fails :no_space
   expect volume.read(file).is_empty()
 }
+
+test "a rename moves a name, and frees the file that it replaces" {
+  var volume = small_volume()
+  day = volume.create_directory(root, "day")
+  draft = volume.create_file(root, "draft")
+  previous = volume.create_file(day, "total")
+  volume.append(previous, "KES 1")
+  volume.rename(root, "draft", day, "total")
+  expect volume.list(root) == [("day", day)] and volume.list(day) == [("total", draft)]
+  expect volume.link_count(draft) == 1 and volume.free_blocks() == 8
+  expect volume.read(previous) fails :gone
+}
+
+test "a directory can't be moved below itself, even after other moves" {
+  var volume = small_volume()
+  a = volume.create_directory(root, "a")
+  b = volume.create_directory(root, "b")
+  expect volume.rename(root, "a", a, "a") fails :into_itself
+  volume.rename(root, "b", a, "b")
+  expect volume.rename(root, "a", b, "a") fails :into_itself
+  volume.rename(a, "b", root, "b")
+  volume.rename(root, "a", b, "a")
+  expect volume.lookup(b, "a") == a
+}
