@@ -1,0 +1,72 @@
+// The ordinary calls as data, so that a test can draw them at random or try them all.
+
+import random { Rng }
+import ../repair { Geometry, Node, Refusal, Volume, root }
+
+pub type Call =
+  | create_file(Node, Text)
+  | create_directory(Node, Text)
+  | link(Node, Text, Node)
+  | remove(Node, Text)
+  | rename(Node, Text, Node, Text)
+  | append(Node, List<u8>)
+  | truncate(Node, Size)
+
+// It fills up often, and its free map has two whole words and part of a third.
+pub const cramped = Geometry { inode_count: 12, block_count: 150, block_size: 2 }
+
+// Makes a call, and returns why it was refused, if it was.
+pub fn make(edit volume: Volume, call: Call) -> Refusal? {
+  {
+    match call {
+      :create_file(directory, name) => _ = volume.create_file(directory, name)
+      :create_directory(directory, name) => _ = volume.create_directory(directory, name)
+      :link(directory, name, file) => volume.link(directory, name, file)
+      :remove(directory, name) => volume.remove(directory, name)
+      :rename(from, name, to, new_name) => volume.rename(from, name, to, new_name)
+      :append(file, bytes) => volume.append(file, bytes)
+      :truncate(file, size) => volume.truncate(file, size)
+    }
+  } catch refusal {
+    return refusal
+  }
+
+  none
+}
+
+// Returns what the root leads to: the directories, and then the files, once for each name.
+pub fn walk(volume: Volume) -> (List<Node>, List<Node>) {
+  var directories: List<Node> = [root], files = List<Node>(), at = 0
+  while at < directories.size {
+    for (_, node) in volume.list(directories[at]) {
+      if volume.is_directory(node) { directories.push(node) } else { files.push(node) }
+    }
+
+    at += 1
+  }
+
+  (directories, files)
+}
+
+// There are few names, so that calls often collide. One node in 16 may be of the wrong kind.
+pub fn random_call(edit rng: Rng, volume: Volume) -> Call {
+  (directories, files) = walk(volume)
+  here = pick(edit rng, directories, files)
+  there = pick(edit rng, directories, files)
+  file = pick(edit rng, files, directories)
+  name = "n{rng.below(4)}"
+  size = rng.below(if rng.chance(0.2) { 160 } else { 8 })
+  match rng.below(14) {
+    0..=1 => :create_file(here, name)
+    2 => :create_directory(here, name)
+    3 => :link(here, name, file)
+    4..=6 => :remove(here, name)
+    7..=9 => :rename(here, name, there, "n{rng.below(4)}")
+    10..=12 => :append(file, rng.bytes(size))
+    else => :truncate(file, size)
+  }
+}
+
+fn pick(edit rng: Rng, usual: [Node], others: [Node]) -> Node {
+  rng.choice(if rng.chance(1.0 / 16.0) { others } else { usual }) else root
+}
