@@ -76,6 +76,11 @@ pub fn FreeMap.remove(edit self, run: Run) {
   if still_owned != 0 { @change_extra_owners(word, still_owned, -1) }
 }
 
+// Changes a block's bit and nothing else, as a fault in the hardware would.
+pub fn FreeMap.flip(edit self, block: Size) {
+  @used[block / word_bits] ^= u64(1) << (block % word_bits)
+}
+
 fn FreeMap.change_extra_owners(edit self, word: Size, bits: u64, change: Int) {
   edit extra = @extra_owners.get_or_insert(word, [0; word_bits])
   for bit in 0..word_bits {

@@ -50,6 +50,7 @@ pub type Refusal =
   | name_taken
   | not_empty
   | into_itself
+  | still_linked
   | no_inodes
   | no_space
   | past_end
@@ -64,6 +65,7 @@ pub Refusal is Shown {
       :name_taken => "the directory already has that name"
       :not_empty => "the directory isn't empty"
       :into_itself => "a directory can't be moved into itself"
+      :still_linked => "the file's link count isn't 0"
       :no_inodes => "the volume has no inodes left"
       :no_space => "the volume has too few free blocks"
       :past_end => "the file is shorter than that"

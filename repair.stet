@@ -17,7 +17,14 @@ pub const root: Node = inodes.root
 pub data Geometry { inode_count: Size, block_count: BlockCount, block_size: Size }
   where inode_count >= 1 and block_size >= 1
 
+// Overwrites a link count, flips a block's bit in the free map, or overwrites the free total.
+pub type Damage = link_count(Node, u32) | flip_block(u32) | free_blocks(BlockCount)
+
 // A call that's refused fails with a Refusal, and changes nothing.
+//
+// Calls trust the tables, as a real file system's do, so damage spreads until it's repaired. A
+// count that's too low frees a file that still has names, which are then dead. One that's too high
+// leaves an orphan, with no name. A block that's wrongly marked free is given to a second file.
 pub type Volume {
   inodes: Inodes,
   blocks: Blocks,
@@ -37,8 +44,11 @@ pub fn Volume.new(geometry: Geometry) -> Volume {
   }
 }
 
+// Fails with :gone for a dead name.
 pub fn Volume.lookup(self, directory: Node, name: Str) -> Node fails Refusal {
-  @inodes.directory(directory).entries.get(name) else fail Refusal.no_such_name
+  node = @entry(directory, name)
+  if not @exists(node) { fail Refusal.gone }
+  node
 }
 
 // Returns a directory's names and what they lead to, in no particular order.
@@ -46,11 +56,13 @@ pub fn Volume.list(self, directory: Node) -> List<(Text, Node)> fails Refusal {
   @inodes.directory(directory).entries.map((name, node) => (name, node))
 }
 
+pub fn Volume.exists(self, node: Node) -> Bool { @inodes.has(node) }
+
 pub fn Volume.is_directory(self, node: Node) -> Bool { @inodes.is_directory(node) }
 
 // Returns the count that's on record, which is wrong if it has been damaged.
 pub fn Volume.link_count(self, node: Node) -> Int fails Refusal {
-  if not @inodes.has(node) { fail Refusal.gone }
+  if not @exists(node) { fail Refusal.gone }
   @tables.links[node.index]
 }
 
@@ -85,11 +97,11 @@ pub fn Volume.link(edit self, directory: Node, name: Str, file: Node) fails Refu
 
 // Removes a name of a file or an empty directory. A file is freed when its link count reaches 0.
 pub fn Volume.remove(edit self, directory: Node, name: Str) fails Refusal {
-  node = @lookup(directory, name)
+  node = @entry(directory, name)
   is_directory = @is_directory(node)
   if is_directory and not @inodes.directory(node).entries.is_empty() { fail Refusal.not_empty }
   @remove_entry(directory, name)
-  if is_directory or @tables.links[node.index] == 0 { @free(node) }
+  if is_directory or (@exists(node) and @link_count(node) == 0) { @free(node) }
 }
 
 // Moves a name. As in POSIX, a file replaces a file and a directory replaces an empty directory,
@@ -102,7 +114,10 @@ pub fn Volume.rename(edit self, from: Node, name: Str, to: Node, new_name: Str) 
   is_directory = @is_directory(node)
   if is_directory and @inodes.is_within(to, node) { fail Refusal.into_itself }
   if replaced is some(other) {
-    if is_directory { _ = @inodes.directory(other) } else { _ = @inodes.file(other) }
+    if @exists(other) and @is_directory(other) != is_directory {
+      fail if is_directory { Refusal.not_a_directory } else { Refusal.not_a_file }
+    }
+
     @remove(to, new_name)
   }
 
@@ -138,6 +153,31 @@ pub fn Volume.truncate(edit self, file: Node, size: Size) fails Refusal {
   @inodes.file(file).size = size
 }
 
+// Frees an orphan. To keep one instead, give it a name with `link`.
+pub fn Volume.discard(edit self, file: Node) fails Refusal {
+  _ = @inodes.file(file)
+  if @link_count(file) != 0 { fail Refusal.still_linked }
+  @free(file)
+}
+
+// Simulates a fault in the tables. A block that's flipped has to be one of the volume's.
+pub fn Volume.damage(edit self, fault: Damage) fails Refusal {
+  require if fault is :flip_block(block) { block < @tables.free_map.block_count }
+
+  match fault {
+    :link_count(node, count) => {
+      if not @exists(node) { fail Refusal.gone }
+      @tables.links[node.index] = count
+    }
+    :flip_block(block) => @tables.free_map.flip(block)
+    :free_blocks(count) => @tables.free_map.free_count = count
+  }
+}
+
+fn Volume.entry(self, directory: Node, name: Str) -> Node {
+  @inodes.directory(directory).entries.get(name) else fail Refusal.no_such_name
+}
+
 fn Volume.require_unused(self, directory: Node, name: Str) {
   if @inodes.directory(directory).entries.has(name) { fail Refusal.name_taken }
 }
@@ -149,7 +189,7 @@ fn Volume.add_entry(edit self, directory: Node, name: Str, node: Node) {
 
 fn Volume.remove_entry(edit self, directory: Node, name: Str) {
   node = @inodes.directory(directory).entries.swap_remove(name) else panic("callers look it up")
-  @apply(:name_removed(node.index))
+  if @exists(node) { @apply(:name_removed(node.index)) }
 }
 
 fn Volume.free(edit self, node: Node) {

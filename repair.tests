@@ -95,3 +95,48 @@ test "a directory can't be moved below itself, even after other moves" {
   volume.rename(root, "a", b, "a")
   expect volume.lookup(b, "a") == a
 }
+
+test "a count that's too low leaves a dead name, which never leads to another file" {
+  var volume = small_volume()
+  file = volume.create_file(root, "a")
+  volume.link(root, "b", file)
+  volume.damage(:link_count(file, 1))
+  volume.remove(root, "a")
+  other = volume.create_file(root, "c")
+  expect other.index == file.index
+  expect volume.lookup(root, "b") fails :gone
+  expect volume.rename(root, "b", root, "c") fails :gone
+  volume.remove(root, "b")
+  expect volume.link_count(other) == 1 and volume.list(root) == [("c", other)]
+}
+
+test "a count that's too high leaves an orphan, which can be discarded once it's 0" {
+  var volume = small_volume()
+  file = volume.create_file(root, "a")
+  volume.append(file, "KES 500")
+  volume.damage(:link_count(file, 2))
+  volume.remove(root, "a")
+  expect volume.read(file) == "KES 500".bytes
+  expect volume.discard(file) fails :still_linked
+  volume.damage(:link_count(file, 0))
+  volume.discard(file)
+  expect not volume.exists(file) and volume.free_blocks() == 8
+}
+
+test "a block that's wrongly marked free is overwritten" {
+  var volume = small_volume()
+  file = volume.create_file(root, "a")
+  volume.append(file, "KES 500")
+  volume.damage(:flip_block(1))
+  volume.append(volume.create_file(root, "b"), "9")
+  expect volume.read(file) == "KES 900".bytes
+}
+
+test "an append is refused whole if either the total or the bits are short" {
+  var volume = small_volume()
+  file = volume.create_file(root, "a")
+  volume.damage(each(Damage.free_blocks(7), :flip_block(3)))
+  before = volume
+  expect volume.append(file, "x".repeat(32)) fails :no_space
+  expect volume == before
+}
