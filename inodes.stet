@@ -42,6 +42,11 @@ pub data Directory { parent: Node, entries: Map<Text, Node> = Map() }
 
 pub type Inode = vacant | file(File) | directory(Box<Directory>)
 
+// What one slot of an inode means for the tables. A name is given by the inode that it leads to.
+pub type Record = name(Size) | dead_name | run(Run)
+
+pub data Place { inode: Size, slot: Size }
+
 pub type Refusal =
   | gone
   | not_a_file
@@ -54,6 +59,7 @@ pub type Refusal =
   | no_inodes
   | no_space
   | past_end
+  | check_running
 
 pub Refusal is Shown {
   fn text(self) -> Text {
@@ -69,6 +75,7 @@ pub Refusal is Shown {
       :no_inodes => "the volume has no inodes left"
       :no_space => "the volume has too few free blocks"
       :past_end => "the file is shorter than that"
+      :check_running => "a check is already running"
     }
   }
 }
@@ -94,6 +101,29 @@ pub fn Inodes.has(self, node: Node) -> Bool { @generations.get(node.index) == no
 
 pub fn Inodes.is_directory(self, node: Node) -> Bool {
   @has(node) and @all[node.index] is :directory(_)
+}
+
+pub fn Inodes.slot_count(self, inode: Size) -> Size {
+  match @all[inode] {
+    :vacant => 0
+    :file(file) => file.runs.size
+    :directory(directory) => directory.entries.size
+  }
+}
+
+pub fn Inodes.record(self, place: Place) -> Record? {
+  match @all[place.inode] {
+    :vacant => none
+    :file(file) => :run(try file.runs.get(place.slot))
+    :directory(directory) => {
+      if place.slot >= directory.entries.size { return none }
+      @name_of(directory.entries.value_at(place.slot))
+    }
+  }
+}
+
+pub fn Inodes.name_of(self, node: Node) -> Record {
+  if @has(node) { :name(node.index) } else { :dead_name }
 }
 
 pub fn Inodes.file(self, node: Node) -> edit File fails Refusal {

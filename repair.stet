@@ -3,11 +3,14 @@
 pub module
 
 import ./blocks { Blocks }
+import ./checker { Checker }
 import ./free_map
-import ./inodes { Directory, File, Inode, Inodes }
+import ./inodes { Directory, File, Inode, Inodes, Place }
 import ./tables { Change, Tables }
 
 pub type BlockCount = free_map.BlockCount
+pub type Budget = checker.Budget
+pub type Progress = checker.Progress
 pub type Node = inodes.Node
 pub type Refusal = inodes.Refusal
 
@@ -26,9 +29,10 @@ pub type Damage = link_count(Node, u32) | flip_block(u32) | free_blocks(BlockCou
 // count that's too low frees a file that still has names, which are then dead. One that's too high
 // leaves an orphan, with no name. A block that's wrongly marked free is given to a second file.
 pub type Volume {
-  inodes: Inodes,
+  internal inodes: Inodes,
   blocks: Blocks,
-  tables: Tables,
+  internal tables: Tables,
+  internal checker: Checker,
 
   // The word of the free map where the next search for space begins.
   search_from: Size = 0,
@@ -36,11 +40,12 @@ pub type Volume {
 
 pub fn Volume.new(geometry: Geometry) -> Volume {
   var live = Tables.new(geometry.inode_count, geometry.block_count)
-  live.apply(:name_added(root.index))
+  live.add(:name(root.index))
   Volume {
     inodes: Inodes.new(geometry.inode_count),
     blocks: Blocks.new(geometry.block_count, geometry.block_size),
     tables: live,
+    checker: Checker.new(geometry.inode_count, geometry.block_count),
   }
 }
 
@@ -132,7 +137,7 @@ pub fn Volume.append(edit self, file: Node, bytes: [u8]) fails Refusal {
   runs = @tables.free_map.find_space(needed, @search_from) else fail Refusal.no_space
   for run in runs {
     @inodes.file(file).push_run(run)
-    @apply(:run_added(run))
+    @apply(:added(@last_place(file), :run(run)))
     @search_from = run.word()
   }
 
@@ -145,8 +150,9 @@ pub fn Volume.truncate(edit self, file: Node, size: Size) fails Refusal {
   if size > @size(file) { fail Refusal.past_end }
   var excess = @blocks.needed_for(@size(file)) - @blocks.needed_for(size)
   while excess > 0 {
+    place = @last_place(file)
     run = @inodes.file(file).pop_run(excess)
-    @apply(:run_removed(run))
+    @apply(:removed(place, :run(run)))
     excess -= run.count
   }
 
@@ -159,6 +165,17 @@ pub fn Volume.discard(edit self, file: Node) fails Refusal {
   if @link_count(file) != 0 { fail Refusal.still_linked }
   @free(file)
 }
+
+// Starts a check, which does nothing until `step` is called.
+pub fn Volume.start_check(edit self) fails Refusal {
+  if @is_checking() { fail Refusal.check_running }
+  @checker.start(@inodes)
+}
+
+pub fn Volume.is_checking(self) -> Bool { @checker.is_running() }
+
+// Takes the check further by at most `budget` reads. Any calls may be made between two steps.
+pub fn Volume.step(edit self, budget: Budget) -> Progress { @checker.step(@inodes, budget) }
 
 // Simulates a fault in the tables. A block that's flipped has to be one of the volume's.
 pub fn Volume.damage(edit self, fault: Damage) fails Refusal {
@@ -184,19 +201,37 @@ fn Volume.require_unused(self, directory: Node, name: Str) {
 
 fn Volume.add_entry(edit self, directory: Node, name: Str, node: Node) {
   @inodes.directory(directory).entries[name] = node
-  @apply(:name_added(node.index))
+  @apply(:added(@last_place(directory), :name(node.index)))
 }
 
 fn Volume.remove_entry(edit self, directory: Node, name: Str) {
-  node = @inodes.directory(directory).entries.swap_remove(name) else panic("callers look it up")
-  if @exists(node) { @apply(:name_removed(node.index)) }
+  last = @last_place(directory)
+  edit entries = @inodes.directory(directory).entries
+  gap = Place { ..last, slot: entries.position(name) else panic("callers look the name up") }
+  (node, last_node) = (entries.value_at(gap.slot), entries.value_at(last.slot))
+  entries.swap_remove(name)
+  @apply(:removed(gap, @inodes.name_of(node)))
+
+  // The last entry has moved into the gap, which may have taken it across the scan position.
+  if gap != last {
+    moved = @inodes.name_of(last_node)
+    @apply(:removed(last, moved))
+    @apply(:added(gap, moved))
+  }
+}
+
+fn Volume.last_place(self, node: Node) -> Place {
+  Place { inode: node.index, slot: @inodes.slot_count(node.index) - 1 }
 }
 
 fn Volume.free(edit self, node: Node) {
   if not @is_directory(node) { @truncate(node, 0) }
-  @apply(:inode_freed(node.index))
+  @apply(:freed(node.index))
   @inodes.free(node)
 }
 
 // Every change that a call makes to the tables goes through here.
-fn Volume.apply(edit self, change: Change) { @tables.apply(change) }
+fn Volume.apply(edit self, change: Change) {
+  @checker.hook(change)
+  @tables.apply(change)
+}

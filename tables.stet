@@ -1,14 +1,10 @@
 // The tables that are derived from the primary records, and the changes that keep them up to date.
 
-import ./free_map { BlockCount, FreeMap, Run }
+import ./free_map { BlockCount, FreeMap }
+import ./inodes { Place, Record }
 
-// What a change to one primary record means for the tables. A name is given by its target's inode.
-pub type Change =
-  | name_added(Size)
-  | name_removed(Size)
-  | inode_freed(Size)
-  | run_added(Run)
-  | run_removed(Run)
+// A change to the primary records. A move is a removal from one place and an addition to another.
+pub type Change = added(Place, Record) | removed(Place, Record) | freed(Size)
 
 // An inode's link count is the number of names that lead to it. The root's one name is implied.
 pub data Tables { links: List<Int>, free_map: FreeMap }
@@ -18,12 +14,26 @@ pub fn Tables.new(inode_count: Size, block_count: BlockCount) -> Tables {
   Tables { links: List.filled(inode_count, 0), free_map: FreeMap.new(block_count) }
 }
 
+pub fn Tables.add(edit self, record: Record) {
+  match record {
+    :name(inode) => @links[inode] += 1
+    :dead_name => {}
+    :run(run) => @free_map.add(run)
+  }
+}
+
+pub fn Tables.remove(edit self, record: Record) {
+  match record {
+    :name(inode) => @links[inode] -= 1
+    :dead_name => {}
+    :run(run) => @free_map.remove(run)
+  }
+}
+
 pub fn Tables.apply(edit self, change: Change) {
   match change {
-    :name_added(index) => @links[index] += 1
-    :name_removed(index) => @links[index] -= 1
-    :inode_freed(index) => @links[index] = 0
-    :run_added(run) => @free_map.add(run)
-    :run_removed(run) => @free_map.remove(run)
+    :added(_, record) => @add(record)
+    :removed(_, record) => @remove(record)
+    :freed(inode) => @links[inode] = 0
   }
 }

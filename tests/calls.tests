@@ -1,7 +1,7 @@
 // The ordinary calls as data, so that a test can draw them at random or try them all.
 
 import random { Rng }
-import ../repair { Geometry, Node, Refusal, Volume, root }
+import ../repair { Damage, Geometry, Node, Refusal, Volume, root }
 
 pub type Call =
   | create_file(Node, Text)
@@ -39,6 +39,7 @@ pub fn walk(volume: Volume) -> (List<Node>, List<Node>) {
   var directories: List<Node> = [root], files = List<Node>(), at = 0
   while at < directories.size {
     for (_, node) in volume.list(directories[at]) {
+      if not volume.exists(node) { continue }
       if volume.is_directory(node) { directories.push(node) } else { files.push(node) }
     }
 
@@ -65,6 +66,27 @@ pub fn random_call(edit rng: Rng, volume: Volume) -> Call {
     10..=12 => :append(file, rng.bytes(size))
     else => :truncate(file, size)
   }
+}
+
+pub fn random_damage(edit rng: Rng, volume: Volume) -> Damage {
+  (directories, files) = walk(volume)
+  match rng.below(9) {
+    0..=3 => :link_count(pick(edit rng, files, directories), u32(rng.below(4)))
+    4..=7 => :flip_block(u32(rng.below(cramped.block_count)))
+    else => :free_blocks(rng.below(2 * cramped.block_count))
+  }
+}
+
+// Returns a volume that has had some use, and as many faults along the way as `fault_rate` brings.
+pub fn used_volume(edit rng: Rng, fault_rate: F64) -> Volume {
+  var volume = Volume(cramped)
+  for _ in 0..80 { act(edit rng, edit volume, fault_rate) }
+  volume
+}
+
+pub fn act(edit rng: Rng, edit volume: Volume, fault_rate: F64) {
+  if rng.chance(fault_rate) { volume.damage(random_damage(edit rng, volume)) }
+  _ = make(edit volume, random_call(edit rng, volume))
 }
 
 fn pick(edit rng: Rng, usual: [Node], others: [Node]) -> Node {

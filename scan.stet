@@ -1,0 +1,77 @@
+// The first half of a check, which counts the primary records into shadow tables while they change.
+//
+// The scan position splits the records in two. The shadow tables always hold exactly the records on
+// the covered side: the scan adds each as it crosses it, and the hook passes on changes to those it
+// has crossed. A change on the other side is left for the scan to find.
+//
+// The scan runs from the last record to the first. New inodes and new slots come at the end, so
+// they're covered from birth, and callers can't keep it from finishing by adding more.
+
+import ./inodes { Inodes, Place, Record }
+import ./tables { Change, Tables }
+
+pub type Scan {
+  // This place and every later one are covered.
+  pub readonly position: Place,
+
+  // How many covered names lead to a file that has been freed.
+  pub readonly dead_names: Int = 0,
+}
+
+// `shadow` has to be empty.
+pub fn Scan.start(volume: Inodes, edit shadow: Tables) -> Scan {
+  shadow.add(:name(inodes.root.index))
+  Scan { position: Place { inode: volume.all.size, slot: 0 } }
+}
+
+pub fn Scan.covers(self, place: Place) -> Bool {
+  place.inode > @position.inode or (place.inode == @position.inode and place.slot >= @position.slot)
+}
+
+pub fn Scan.is_complete(self) -> Bool { @position.inode == 0 and @position.slot == 0 }
+
+// Makes at most `budget` reads, and returns how many.
+pub fn Scan.advance(edit self, volume: Inodes, edit shadow: Tables, budget: Size) -> Size {
+  var reads = 0
+  while reads < budget and not @is_complete() {
+    @read_next(volume, edit shadow)
+    reads += 1
+  }
+
+  reads
+}
+
+fn Scan.read_next(edit self, volume: Inodes, edit shadow: Tables) {
+  Place { inode, slot } = @position
+  if slot == 0 {
+    @position = Place { inode: inode - 1, slot: volume.slot_count(inode - 1) }
+  } else if volume.record(Place { inode, slot: slot - 1 }) is some(record) {
+    @add(edit shadow, record)
+    @position.slot -= 1
+  } else {
+    // The inode has shrunk or been freed since the scan entered it.
+    @position.slot = volume.slot_count(inode)
+  }
+}
+
+// The hook, which has to hear of every change to the primary records.
+pub fn Scan.pass_on(edit self, edit shadow: Tables, change: Change) {
+  match change {
+    :added(place, record) => if @covers(place) { @add(edit shadow, record) }
+    :removed(place, record) => if @covers(place) { @remove(edit shadow, record) }
+
+    // An inode's names can be anywhere, so this matters whichever side the inode is on.
+    :freed(inode) => {
+      @dead_names += shadow.links[inode]
+      shadow.links[inode] = 0
+    }
+  }
+}
+
+fn Scan.add(edit self, edit shadow: Tables, record: Record) {
+  if record is :dead_name { @dead_names += 1 } else { shadow.add(record) }
+}
+
+fn Scan.remove(edit self, edit shadow: Tables, record: Record) {
+  if record is :dead_name { @dead_names -= 1 } else { shadow.remove(record) }
+}

@@ -1,0 +1,54 @@
+// The plain version of a check: it stops the world, and counts a name and a block at a time.
+
+import ../inodes { Place }
+import ../repair { Volume }
+import ../tables { Tables }
+
+pub data Recount { links: List<Int>, owners: List<Int>, dead_names: Int = 0 }
+
+// Counts the records at `from` and after it.
+pub fn recount(volume: Volume, from: Place = Place { inode: 0, slot: 0 }) -> Recount {
+  var counts = Recount {
+    links: List.filled(volume.tables.links.size, 0),
+    owners: List.filled(volume.tables.free_map.block_count, 0),
+  }
+
+  counts.links[0] = 1
+  for index, inode in volume.inodes.all {
+    match inode {
+      :vacant => {}
+      :file(file) => for slot, run in file.runs {
+        if (index, slot) < (from.inode, from.slot) { continue }
+        for n in 0..Int(run.count) { counts.owners[n + run.first] += 1 }
+      }
+      :directory(directory) => for slot, node in directory.entries.values() {
+        if (index, slot) < (from.inode, from.slot) { continue }
+        if volume.exists(node) { counts.links[node.index] += 1 } else { counts.dead_names += 1 }
+      }
+    }
+  }
+
+  counts
+}
+
+pub fn Recount.expect_in(self, found: Tables) {
+  expect found.links == @links
+  expect found.free_map.free_count == @owners.count(n => n == 0)
+
+  var used = List.filled(found.free_map.used.size, u64(0)), shared = copy used
+  for block, owners in @owners {
+    if owners > 0 { used[block / 64] |= u64(1) << (block % 64) }
+    if owners > 1 { shared[block / 64] |= u64(1) << (block % 64) }
+  }
+
+  expect found.free_map.used == used
+  expect List.filled_by(used.size, word => found.free_map.shared_in(word)) == shared
+}
+
+// While a scan runs, its shadow tables hold each covered record once, and nothing else.
+pub fn expect_exact_shadow(volume: Volume) {
+  scan = volume.checker.scan else return
+  covered = recount(volume, scan.position)
+  covered.expect_in(volume.checker.spare)
+  expect scan.dead_names == covered.dead_names
+}
