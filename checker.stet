@@ -1,39 +1,78 @@
-// Takes a check through its phases, and keeps the spare set of tables that it works in.
+// Takes a check through its phases: it scans, swaps the corrected tables in, and then reports.
 
+import ./audit { Audit }
+import ./findings { Finding }
 import ./free_map { BlockCount }
 import ./inodes { Inodes }
 import ./scan { Scan }
 import ./tables { Change, Tables }
 
-// The most reads that a step may make.
+// The most reads that a step may make. A read is of one inode, one directory entry, one run of
+// blocks, one link count, one word of the free map, or the free total.
 pub type Budget = Size where it >= 1
 
-pub data Progress { reads: Size }
+pub type Phase = idle | scanning | reporting
+
+// Each finding is handed over once, by the first step to end after it was made.
+pub data Progress { reads: Size, findings: List<Finding> }
 
 pub type Checker {
-  // These are allocated with the volume, so that starting a check holds nobody up.
+  // These are the shadow tables until the swap, the retired ones after it, and empty between
+  // checks. They're allocated with the volume, so that starting a check holds nobody up.
   pub readonly spare: Tables,
   pub readonly scan: Scan? = none,
+  audit: Audit,
 }
 
 pub fn Checker.new(inode_count: Size, block_count: BlockCount) -> Checker {
-  Checker { spare: Tables.new(inode_count, block_count) }
+  spare = Tables.new(inode_count, block_count)
+  Checker { audit: Audit.new(spare), spare }
 }
 
-pub fn Checker.is_running(self) -> Bool { @scan is not none }
+pub fn Checker.phase(self) -> Phase {
+  if @scan is not none { :scanning } else if @audit.is_running() { :reporting } else { :idle }
+}
 
 pub fn Checker.start(edit self, volume: Inodes) {
-  require not @is_running()
+  require @phase() is :idle
 
   @scan = Scan.start(volume, edit @spare)
 }
 
-pub fn Checker.step(edit self, volume: Inodes, budget: Budget) -> Progress {
+pub fn Checker.step(edit self, volume: Inodes, edit live: Tables, budget: Budget) -> Progress {
   var reads = 0
-  if edit @scan is some(running) { reads = running.advance(volume, edit @spare, budget) }
-  Progress { reads }
+  if edit @scan is some(running) {
+    if running.is_complete() {
+      // Any name or run could bear on any record, so nothing goes in until all are covered.
+      swap(edit live, edit @spare)
+      @audit.start(volume, live, edit @spare, running.dead_names)
+      @scan = none
+      reads = 1
+    } else {
+      reads = running.advance(volume, edit @spare, budget)
+    }
+  } else {
+    reads = @audit.advance(volume, live, edit @spare, budget)
+  }
+
+  Progress { reads, findings: @audit.take_findings() }
 }
 
-pub fn Checker.hook(edit self, change: Change) {
-  if edit @scan is some(running) { running.pass_on(edit @spare, change) }
+// Call this for each change to the primary records, before it's applied to the live tables.
+pub fn Checker.hook(edit self, volume: Inodes, live: Tables, change: Change) {
+  if edit @scan is some(running) {
+    running.pass_on(edit @spare, change)
+  } else if @audit.is_running() {
+    @audit.before(volume, live, edit @spare, change)
+  }
+}
+
+// The next two keep a fault that comes after the swap out of this check's report, which would
+// otherwise give the damaged record as the actual one.
+pub fn Checker.before_link_fault(edit self, volume: Inodes, live: Tables, inode: Size) {
+  @audit.before_link(volume, live, edit @spare, inode)
+}
+
+pub fn Checker.before_block_fault(edit self, live: Tables, block: Size) {
+  @audit.before_word(live, edit @spare, block / free_map.word_bits)
 }

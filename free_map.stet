@@ -81,6 +81,12 @@ pub fn FreeMap.flip(edit self, block: Size) {
   @used[block / word_bits] ^= u64(1) << (block % word_bits)
 }
 
+// Returns a word's bits and leaves it empty, without changing the total.
+pub fn FreeMap.take_word(edit self, word: Size) -> u64 {
+  if not @extra_owners.is_empty() { @extra_owners.swap_remove(word) }
+  replace(edit @used[word], 0)
+}
+
 fn FreeMap.change_extra_owners(edit self, word: Size, bits: u64, change: Int) {
   edit extra = @extra_owners.get_or_insert(word, [0; word_bits])
   for bit in 0..word_bits {

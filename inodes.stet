@@ -99,6 +99,8 @@ pub fn Inodes.new(capacity: Size) -> Inodes {
 
 pub fn Inodes.has(self, node: Node) -> Bool { @generations.get(node.index) == node.generation }
 
+pub fn Inodes.node_at(self, index: Size) -> Node { Node { index, generation: @generations[index] } }
+
 pub fn Inodes.is_directory(self, node: Node) -> Bool {
   @has(node) and @all[node.index] is :directory(_)
 }
@@ -148,7 +150,7 @@ pub fn Inodes.is_within(self, directory: Node, ancestor: Node) -> Bool fails Ref
 pub fn Inodes.allocate(edit self, take inode: Inode) -> Node {
   if @vacant.pop() is some(index) {
     @all[index] = inode
-    return Node { index, generation: @generations[index] }
+    return @node_at(index)
   }
 
   if @all.size >= @capacity { fail Refusal.no_inodes }

@@ -4,15 +4,20 @@ pub module
 
 import ./blocks { Blocks }
 import ./checker { Checker }
+import ./findings
 import ./free_map
 import ./inodes { Directory, File, Inode, Inodes, Place }
 import ./tables { Change, Tables }
 
 pub type BlockCount = free_map.BlockCount
 pub type Budget = checker.Budget
-pub type Progress = checker.Progress
+pub type Finding = findings.Finding
+pub type Mismatch = findings.Mismatch
 pub type Node = inodes.Node
+pub type Phase = checker.Phase
+pub type Progress = checker.Progress
 pub type Refusal = inodes.Refusal
+pub type Run = free_map.Run
 
 pub const root: Node = inodes.root
 
@@ -89,6 +94,7 @@ pub fn Volume.create_directory(edit self, parent: Node, name: Str) -> Node fails
 fn Volume.create(edit self, directory: Node, name: Str, take inode: Inode) -> Node {
   @require_unused(directory, name)
   node = @inodes.allocate(inode)
+  @apply(:allocated(node.index))
   @add_entry(directory, name, node)
   node
 }
@@ -172,10 +178,15 @@ pub fn Volume.start_check(edit self) fails Refusal {
   @checker.start(@inodes)
 }
 
-pub fn Volume.is_checking(self) -> Bool { @checker.is_running() }
+pub fn Volume.phase(self) -> Phase { @checker.phase() }
+
+pub fn Volume.is_checking(self) -> Bool { @phase() is not :idle }
 
 // Takes the check further by at most `budget` reads. Any calls may be made between two steps.
-pub fn Volume.step(edit self, budget: Budget) -> Progress { @checker.step(@inodes, budget) }
+// With no check running, it does nothing.
+pub fn Volume.step(edit self, budget: Budget) -> Progress {
+  @checker.step(@inodes, edit @tables, budget)
+}
 
 // Simulates a fault in the tables. A block that's flipped has to be one of the volume's.
 pub fn Volume.damage(edit self, fault: Damage) fails Refusal {
@@ -184,9 +195,13 @@ pub fn Volume.damage(edit self, fault: Damage) fails Refusal {
   match fault {
     :link_count(node, count) => {
       if not @exists(node) { fail Refusal.gone }
+      @checker.before_link_fault(@inodes, @tables, node.index)
       @tables.links[node.index] = count
     }
-    :flip_block(block) => @tables.free_map.flip(block)
+    :flip_block(block) => {
+      @checker.before_block_fault(@tables, block)
+      @tables.free_map.flip(block)
+    }
     :free_blocks(count) => @tables.free_map.free_count = count
   }
 }
@@ -232,6 +247,6 @@ fn Volume.free(edit self, node: Node) {
 
 // Every change that a call makes to the tables goes through here.
 fn Volume.apply(edit self, change: Change) {
-  @checker.hook(change)
+  @checker.hook(@inodes, @tables, change)
   @tables.apply(change)
 }

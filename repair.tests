@@ -140,3 +140,84 @@ test "an append is refused whole if either the total or the bits are short" {
   expect volume.append(file, "x".repeat(32)) fails :no_space
   expect volume == before
 }
+
+fn finish_check(edit volume: Volume) -> List<Text> {
+  var report = List<Text>()
+  while volume.is_checking() {
+    report.append(volume.step(3).findings.map(found => "{found}"))
+  }
+
+  report
+}
+
+fn check(edit volume: Volume) -> List<Text> {
+  volume.start_check()
+  finish_check(edit volume)
+}
+
+test "wrong records are reported once and corrected" {
+  var volume = small_volume()
+  file = volume.create_file(root, "a")
+  volume.append(file, "KES 500")
+  healthy = volume.tables
+  for block in [1, 2, 3] { volume.damage(:flip_block(u32(block))) }
+  volume.damage(:link_count(file, 0))
+  volume.damage(:free_blocks(1))
+  expect check(edit volume) == [
+    "free total: was 1, now 6",
+    "block 1: in use but marked free, now marked used",
+    "blocks 2 to 3: unused but marked used, now free",
+    "inode 1: link count was 0, now 1",
+  ]
+
+  expect volume.tables == healthy and check(edit volume).is_empty()
+}
+
+test "an orphan is kept, and reported until it's given a name or discarded" {
+  var volume = small_volume()
+  file = volume.create_file(root, "a")
+  volume.append(file, "KES 500")
+  volume.damage(:link_count(file, 2))
+  volume.remove(root, "a")
+  orphan = "inode 1: has no name, so link it or discard it"
+  expect check(edit volume) == ["inode 1: link count was 1, now 0", orphan]
+  expect check(edit volume) == [orphan] and volume.read(file) == "KES 500".bytes
+  if each(true, false) { volume.link(root, "found", file) } else { volume.discard(file) }
+  expect check(edit volume).is_empty()
+}
+
+test "after a check, a shared block stays used until both of its files are gone" {
+  var volume = small_volume()
+  volume.append(volume.create_file(root, "a"), "KES")
+  volume.damage(:flip_block(0))
+  volume.append(volume.create_file(root, "b"), "USD")
+  expect check(edit volume)
+    == ["free total: was 6, now 7", "block 0: given out more than once, so data was overwritten"]
+
+  volume.remove(root, "a")
+  expect volume.free_blocks() == 7 and check(edit volume).is_empty()
+}
+
+test "a name that dies after it was scanned is reported" {
+  var volume = small_volume()
+  day = volume.create_directory(root, "day")
+  file = volume.create_file(root, "a")
+  volume.link(day, "b", file)
+  volume.damage(:link_count(file, 1))
+  volume.start_check()
+  _ = volume.step(each(1..=6))
+  volume.remove(root, "a")
+  expect finish_check(edit volume) == ["1 name left behind by a freed file"]
+  volume.remove(day, "b")
+  expect check(edit volume).is_empty()
+}
+
+test "only one check runs at a time, and a step without one does nothing" {
+  var volume = small_volume()
+  expect volume.step(9) == Progress { reads: 0, findings: [] }
+  volume.start_check()
+  while volume.is_checking() {
+    expect volume.start_check() fails :check_running
+    _ = volume.step(1)
+  }
+}

@@ -59,6 +59,7 @@ pub fn Scan.pass_on(edit self, edit shadow: Tables, change: Change) {
   match change {
     :added(place, record) => if @covers(place) { @add(edit shadow, record) }
     :removed(place, record) => if @covers(place) { @remove(edit shadow, record) }
+    :allocated(_) => {}
 
     // An inode's names can be anywhere, so this matters whichever side the inode is on.
     :freed(inode) => {

@@ -4,7 +4,7 @@ import ./free_map { BlockCount, FreeMap }
 import ./inodes { Place, Record }
 
 // A change to the primary records. A move is a removal from one place and an addition to another.
-pub type Change = added(Place, Record) | removed(Place, Record) | freed(Size)
+pub type Change = added(Place, Record) | removed(Place, Record) | allocated(Size) | freed(Size)
 
 // An inode's link count is the number of names that lead to it. The root's one name is implied.
 pub data Tables { links: List<Int>, free_map: FreeMap }
@@ -34,6 +34,7 @@ pub fn Tables.apply(edit self, change: Change) {
   match change {
     :added(_, record) => @add(record)
     :removed(_, record) => @remove(record)
+    :allocated(_) => {}
     :freed(inode) => @links[inode] = 0
   }
 }

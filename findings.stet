@@ -1,0 +1,44 @@
+// What a check can report. Each finding describes the volume at the moment of the swap.
+
+import ./free_map { Run }
+import ./inodes { Node }
+
+pub data Mismatch { recorded: Int, actual: Int }
+
+pub type Finding
+  // These are wrong records, which have been corrected by the time that they're reported.
+  =
+    | link_count(Node, Mismatch)
+    | free_blocks(Mismatch)
+    | marked_free(Run)
+    | leaked(Run)
+    // These are harm that wrong records have done, which no table can undo.
+    | orphan(Node)
+    | shared(Run)
+    | dead_names(Int)
+
+// A finding that isn't corrected is reported by every check, until someone deals with it.
+pub fn Finding.is_corrected(self) -> Bool {
+  match self {
+    :link_count(_, _) | :free_blocks(_) | :marked_free(_) | :leaked(_) => true
+    :orphan(_) | :shared(_) | :dead_names(_) => false
+  }
+}
+
+pub Finding is Shown {
+  fn text(self) -> Text {
+    match self {
+      :link_count(node, count) => "{node}: link count was {count.recorded}, now {count.actual}"
+      :free_blocks(total) => "free total: was {total.recorded}, now {total.actual}"
+      :marked_free(run) => "{describe(run)}: in use but marked free, now marked used"
+      :leaked(run) => "{describe(run)}: unused but marked used, now free"
+      :orphan(node) => "{node}: has no name, so link it or discard it"
+      :shared(run) => "{describe(run)}: given out more than once, so data was overwritten"
+      :dead_names(count) => "{count.with_noun("name", "names")} left behind by a freed file"
+    }
+  }
+}
+
+fn describe(run: Run) -> Text {
+  if run.count == 1 { "block {run.first}" } else { "blocks {run.first} to {run.end() - 1}" }
+}
