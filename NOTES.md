@@ -11,4 +11,4 @@
 3. A correction is installed only after the scan has covered everything that it depends on.
 4. A check reports every record that was wrong and no other, and leaves the tables right.
 5. A step never holds up callers for more reads than it was allowed, and a check always gets to its end.
-6. A check never changes a name or a byte of a receipt, and never makes a call fail.
+6. A check never changes a name or a byte of a receipt, and on a healthy volume every call goes as it would without one.

@@ -35,7 +35,7 @@ pub type Damage = link_count(Node, u32) | flip_block(u32) | free_blocks(BlockCou
 // leaves an orphan, with no name. A block that's wrongly marked free is given to a second file.
 pub type Volume {
   internal inodes: Inodes,
-  blocks: Blocks,
+  internal blocks: Blocks,
   internal tables: Tables,
   internal checker: Checker,
 
