@@ -221,3 +221,18 @@ test "only one check runs at a time, and a step without one does nothing" {
     _ = volume.step(1)
   }
 }
+
+test "an orphan that's discarded just after the swap is still in the report" {
+  var volume = small_volume()
+  file = volume.create_file(root, "a")
+  volume.damage(:link_count(file, 2))
+  volume.remove(root, "a")
+  volume.start_check()
+  while volume.phase() is :scanning { _ = volume.step(1) }
+  volume.discard(file)
+  findings = volume.step(9).findings
+  expect findings == [:link_count(file, Mismatch { recorded: 1, actual: 0 }), :orphan(file)]
+  expect findings.map(found => found.is_corrected()) == [true, false]
+  expect volume.discard(file) fails :gone
+  expect volume.damage(:link_count(file, 1)) fails :gone
+}
