@@ -51,6 +51,10 @@ pub fn Audit.advance(
   edit retired: Tables,
   budget: Size,
 ) -> Size {
+  claim result == min(budget, old @words.left + old @links.left)
+  claim Audit.compare_word.calls.size + Audit.compare_link.calls.size <= result
+  claim @words.left + @links.left == old @words.left + old @links.left - result
+
   words = min(budget, @words.left)
   for _ in 0..words {
     if @words.next() is some(word) { @compare_word(live, edit retired, word) }

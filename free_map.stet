@@ -9,12 +9,16 @@ pub type BlockCount = Int where 0 <= it <= 1 << 32
 pub data Run { first: u32, count: u8 }
   where count >= 1 and Int(first) % word_bits + count <= word_bits
 
-pub fn Run.word(self) -> Size { Int(@first) / word_bits }
+internal fn Run.word(self) -> Size { Int(@first) / word_bits }
 
 pub fn Run.end(self) -> Size { Int(@first) + @count }
 
 // Returns the run's bits within its word.
-pub fn Run.mask(self) -> u64 {
+internal fn Run.mask(self) -> u64 {
+  claim every bit in 0..64 {
+    (((result >> bit) & 1) == 1) == (@first <= @word() * word_bits + bit < @end())
+  }
+
   (u64.max_value() >> (word_bits - Int(@count))) <<% (Int(@first) % word_bits)
 }
 

@@ -23,7 +23,7 @@ pub const root: Node = inodes.root
 
 // The root directory takes one of the inodes.
 pub data Geometry { inode_count: Size, block_count: BlockCount, block_size: Size }
-  where inode_count >= 1 and block_size >= 1
+  where inode_count >= 1 and block_size >= 1 and block_count <= Size.largest() / block_size
 
 // Overwrites a link count, flips a block's bit in the free map, or overwrites the free total.
 pub type Damage = link_count(Node, u32) | flip_block(u32) | free_blocks(BlockCount)
@@ -185,6 +185,18 @@ pub fn Volume.is_checking(self) -> Bool { @phase() is not :idle }
 // Takes the check further by at most `budget` reads. Any calls may be made between two steps.
 // With no check running, it does nothing.
 pub fn Volume.step(edit self, budget: Budget) -> Progress {
+  claim result.reads <= budget and (result.reads >= 1) == (old self).is_checking()
+  claim identical(@inodes, old @inodes) and identical(@blocks, old @blocks)
+
+  // The step after the scan's last puts the shadow tables in, and no other step changes a table.
+  spec swaps = old @checker.scan is some(scan) and scan.is_complete()
+  claim identical(@tables, if swaps { old @checker.spare } else { old @tables })
+
+  // Nothing is installed while any place at all is left to scan.
+  claim every place: Place {
+    identical(@tables, old @tables) or (old @checker.scan is some(scan) and scan.covers(place))
+  }
+
   @checker.step(@inodes, edit @tables, budget)
 }
 

@@ -28,10 +28,20 @@ pub fn Scan.covers(self, place: Place) -> Bool {
   place.inode > @position.inode or (place.inode == @position.inode and place.slot >= @position.slot)
 }
 
-pub fn Scan.is_complete(self) -> Bool { @position.inode == 0 and @position.slot == 0 }
+pub fn Scan.is_complete(self) -> Bool {
+  claim result == @covers(Place { inode: 0, slot: 0 })
+  claim every place: Place {
+    if result { @covers(place) }
+  }
+
+  @position.inode == 0 and @position.slot == 0
+}
 
 // Makes at most `budget` reads, and returns how many.
 pub fn Scan.advance(edit self, volume: Inodes, edit shadow: Tables, budget: Size) -> Size {
+  claim result <= budget and (result == budget or @is_complete())
+  claim Scan.read_next.calls.size == result
+
   var reads = 0
   while reads < budget and not @is_complete() {
     @read_next(volume, edit shadow)
@@ -42,6 +52,23 @@ pub fn Scan.advance(edit self, volume: Inodes, edit shadow: Tables, budget: Size
 }
 
 fn Scan.read_next(edit self, volume: Inodes, edit shadow: Tables) {
+  require not @is_complete()
+
+  spec next = Place { inode: old @position.inode, slot: max(old @position.slot - 1, 0) }
+  spec crossed = if old @position.slot > 0 { volume.record(next) } else { none }
+
+  // The position only goes one way, and crosses no record but the one that it counts.
+  claim (@position.inode, @position.slot) < (old @position.inode, old @position.slot)
+  claim every place: Place {
+    if place.inode < volume.all.size and volume.record(place) is not none {
+      @covers(place) == ((old self).covers(place) or (crossed is not none and place == next))
+    }
+  }
+
+  claim every inode in 0..shadow.links.size {
+    shadow.links[inode] == (old shadow).links[inode] + Int(crossed == :name(inode))
+  }
+
   Place { inode, slot } = @position
   if slot == 0 {
     @position = Place { inode: inode - 1, slot: volume.slot_count(inode - 1) }
@@ -56,6 +83,22 @@ fn Scan.read_next(edit self, volume: Inodes, edit shadow: Tables) {
 
 // The hook, which has to hear of every change to the primary records.
 pub fn Scan.pass_on(edit self, edit shadow: Tables, change: Change) {
+  claim @position == old @position
+  claim if change is :added(place, _) | :removed(place, _) and not @covers(place) {
+    identical(shadow, old shadow) and identical(self, old self)
+  }
+
+  claim every inode in 0..shadow.links.size {
+    shadow.links[inode] == match change {
+      :added(place, :name(named)) if named == inode and @covers(place) =>
+        (old shadow).links[inode] + 1
+      :removed(place, :name(named)) if named == inode and @covers(place) =>
+        (old shadow).links[inode] - 1
+      :freed(freed) if freed == inode => 0
+      else => (old shadow).links[inode]
+    }
+  }
+
   match change {
     :added(place, record) => if @covers(place) { @add(edit shadow, record) }
     :removed(place, record) => if @covers(place) { @remove(edit shadow, record) }
