@@ -12,3 +12,13 @@
 4. A check reports every record that was wrong and no other, and leaves the tables right.
 5. A step never holds up callers for more reads than it was allowed, and a check always gets to its end.
 6. A check never changes a name or a byte of a receipt, and on a healthy volume every call goes as it would without one.
+
+## Other rules
+- A link count is the number of names that lead to a node, so a directory's is 1. There are no `.` and `..` entries, and the root's one name is implied.
+- A name can be any text. Calls take a directory and a name, and not a path.
+- Removing an empty directory frees it, whatever its count says. A file is freed only when a removal takes its count to exactly 0, so a count that's too low can go negative.
+- A dead name never leads to the file that reuses its inode. It can be listed, removed or replaced by a rename, but not looked up or moved.
+- An append is refused if either the free total or the free map says that there's no room.
+- A fault that comes after the swap is left for the next check.
+- A check can't be canceled. One that isn't stepped waits, and its hook goes on working.
+- A volume has at most 2^32 blocks.
