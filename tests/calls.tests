@@ -11,6 +11,7 @@ pub type Call =
   | rename(Node, Text, Node, Text)
   | append(Node, List<u8>)
   | truncate(Node, Size)
+  | discard(Node)
 
 // It fills up often, and its free map has two whole words and part of a third.
 pub const cramped = Geometry { inode_count: 12, block_count: 150, block_size: 2 }
@@ -26,6 +27,7 @@ pub fn make(edit volume: Volume, call: Call) -> Refusal? {
       :rename(from, name, to, new_name) => volume.rename(from, name, to, new_name)
       :append(file, bytes) => volume.append(file, bytes)
       :truncate(file, size) => volume.truncate(file, size)
+      :discard(file) => volume.discard(file)
     }
   } catch refusal {
     return refusal
@@ -49,27 +51,46 @@ pub fn walk(volume: Volume) -> (List<Node>, List<Node>) {
   (directories, files)
 }
 
-// There are few names, so that calls often collide. One node in 16 may be of the wrong kind.
+// Returns the directories, the files and every kind of node. The files include orphans, and the
+// last list also has nodes that are gone.
+fn nodes(volume: Volume) -> (List<Node>, List<Node>, List<Node>) {
+  var directories = List<Node>(), files = List<Node>(), gone = List<Node>()
+  for index, inode in volume.inodes.all {
+    node = volume.inodes.node_at(index)
+    if node.generation > 0 { gone.push(Node { index, generation: node.generation - 1 }) }
+    match inode {
+      :vacant => {}
+      :file(_) => files.push(node)
+      :directory(_) => directories.push(node)
+    }
+  }
+
+  (directories, files, directories + files + gone)
+}
+
+// There are few names, so that calls often collide. One node in 16 may be gone or of the wrong
+// kind.
 pub fn random_call(edit rng: Rng, volume: Volume) -> Call {
-  (directories, files) = walk(volume)
-  here = pick(edit rng, directories, files)
-  there = pick(edit rng, directories, files)
-  file = pick(edit rng, files, directories)
+  (directories, files, all) = nodes(volume)
+  here = pick(edit rng, directories, all)
+  there = pick(edit rng, directories, all)
+  file = pick(edit rng, files, all)
   name = "n{rng.below(4)}"
   size = rng.below(if rng.chance(0.2) { 160 } else { 8 })
-  match rng.below(14) {
+  match rng.below(15) {
     0..=1 => :create_file(here, name)
     2 => :create_directory(here, name)
     3 => :link(here, name, file)
     4..=6 => :remove(here, name)
     7..=9 => :rename(here, name, there, "n{rng.below(4)}")
     10..=12 => :append(file, rng.bytes(size))
-    else => :truncate(file, size)
+    13 => :truncate(file, size)
+    else => :discard(file)
   }
 }
 
 pub fn random_damage(edit rng: Rng, volume: Volume) -> Damage {
-  (directories, files) = walk(volume)
+  (directories, files, _) = nodes(volume)
   match rng.below(9) {
     0..=3 => :link_count(pick(edit rng, files, directories), u32(rng.below(4)))
     4..=7 => :flip_block(u32(rng.below(cramped.block_count)))

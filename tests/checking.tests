@@ -153,6 +153,30 @@ test "every placing of two calls in a small check keeps the rules" {
   explore(volume, Observer {}, choices, 2)
 }
 
+test "every placing of three calls on an orphan in a small check keeps the rules" {
+  var volume = Volume(Geometry { inode_count: 3, block_count: 3, block_size: 1 })
+  orphan = volume.create_file(root, "a")
+  day = volume.create_directory(root, "day")
+  volume.append(orphan, "x")
+  volume.damage(:link_count(orphan, 2))
+  volume.remove(root, "a")
+
+  // It can be discarded before the swap only if its count is already right.
+  volume.damage(:link_count(orphan, each(0, 1)))
+  choices: List<Call> = [
+    :link(root, "found", orphan),
+    :link(day, "found", orphan),
+    :remove(day, "found"),
+    :append(orphan, [1]),
+    :truncate(orphan, 0),
+    :discard(orphan),
+    :create_file(root, "new"),
+  ]
+
+  volume.start_check()
+  explore(volume, Observer {}, choices, 3)
+}
+
 test "a huge directory and a scattered file are read a few records at a time" {
   var volume = Volume(Geometry { inode_count: 3, block_count: 2000, block_size: 1 })
   a = volume.create_file(root, "a")

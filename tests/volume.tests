@@ -13,6 +13,18 @@ fn Model.find(self, directory: Node, name: Str) -> Node? {
 
 fn Model.is_file(self, node: Node) -> Bool { @contents.has(node) }
 
+fn Model.exists(self, node: Node) -> Bool { node == root or @names.any(each => each.node == node) }
+
+fn Model.require_file(self, node: Node) {
+  if not @exists(node) { fail Refusal.gone }
+  if not @is_file(node) { fail Refusal.not_a_file }
+}
+
+fn Model.require_directory(self, node: Node) {
+  if not @exists(node) { fail Refusal.gone }
+  if @is_file(node) { fail Refusal.not_a_directory }
+}
+
 fn Model.is_within(self, node: Node, ancestor: Node) -> Bool {
   node == ancestor or @names.any(each => each.node == node and @is_within(each.directory, ancestor))
 }
@@ -22,14 +34,14 @@ fn Model.free_blocks(self) -> Int {
 }
 
 fn Model.add(edit self, directory: Node, name: Str, node: Node) {
-  if @is_file(directory) { fail Refusal.not_a_directory }
+  @require_directory(directory)
   if @find(directory, name) is not none { fail Refusal.name_taken }
   @names.push(Name { directory, name, node })
   if Set.of(@names.map(each => each.node)).size >= cramped.inode_count { fail Refusal.no_inodes }
 }
 
 fn Model.take_name(edit self, directory: Node, name: Str) -> Node {
-  if @is_file(directory) { fail Refusal.not_a_directory }
+  @require_directory(directory)
   node = @find(directory, name) else fail Refusal.no_such_name
   @names.retain(each => each.directory != directory or each.name != name)
   node
@@ -42,9 +54,9 @@ fn Model.remove(edit self, directory: Node, name: Str) {
 }
 
 fn Model.rename(edit self, from: Node, name: Str, to: Node, new_name: Str) {
-  if @is_file(from) { fail Refusal.not_a_directory }
+  @require_directory(from)
   node = @find(from, name) else fail Refusal.no_such_name
-  if @is_file(to) { fail Refusal.not_a_directory }
+  @require_directory(to)
   if @is_within(to, node) { fail Refusal.into_itself }
   if @find(to, new_name) is some(other) {
     if other == node { return }
@@ -65,20 +77,26 @@ fn after(take model: Model, call: Call, created: Node) -> Model {
     }
     :create_directory(directory, name) => model.add(directory, name, created)
     :link(directory, name, file) => {
-      if not model.is_file(file) { fail Refusal.not_a_file }
+      model.require_file(file)
       model.add(directory, name, file)
     }
     :remove(directory, name) => model.remove(directory, name)
     :rename(from, name, to, new_name) => model.rename(from, name, to, new_name)
     :append(file, bytes) => {
-      edit contents = model.contents.get(file) else fail Refusal.not_a_file
-      contents.extend(bytes)
+      model.require_file(file)
+      model.contents[file].extend(bytes)
       if model.free_blocks() < 0 { fail Refusal.no_space }
     }
     :truncate(file, size) => {
-      edit contents = model.contents.get(file) else fail Refusal.not_a_file
-      if size > contents.size { fail Refusal.past_end }
-      contents.truncate(size)
+      model.require_file(file)
+      if size > model.contents[file].size { fail Refusal.past_end }
+      model.contents[file].truncate(size)
+    }
+
+    // The model has no faults, so it has no orphans.
+    :discard(file) => {
+      model.require_file(file)
+      fail Refusal.still_linked
     }
   }
 
