@@ -97,7 +97,12 @@ pub fn Inodes.new(capacity: Size) -> Inodes {
   Inodes { capacity, all: [top], generations: [0], vacant: [] }
 }
 
-pub fn Inodes.has(self, node: Node) -> Bool { @generations.get(node.index) == node.generation }
+// A node from a copy of this volume can match the generation of an inode that's vacant here.
+pub fn Inodes.has(self, node: Node) -> Bool {
+  @is_current(node) and @all[node.index] is not :vacant
+}
+
+fn Inodes.is_current(self, node: Node) -> Bool { @generations.get(node.index) == node.generation }
 
 pub fn Inodes.node_at(self, index: Size) -> Node { Node { index, generation: @generations[index] } }
 
@@ -125,7 +130,7 @@ pub fn Inodes.record(self, place: Place) -> Record? {
 }
 
 pub fn Inodes.name_of(self, node: Node) -> Record {
-  if @has(node) { :name(node.index) } else { :dead_name }
+  if @is_current(node) { :name(node.index) } else { :dead_name }
 }
 
 pub fn Inodes.file(self, node: Node) -> edit File fails Refusal {

@@ -236,3 +236,13 @@ test "an orphan that's discarded just after the swap is still in the report" {
   expect volume.discard(file) fails :gone
   expect volume.damage(:link_count(file, 1)) fails :gone
 }
+
+test "a node that only a copy of the volume has is gone, so its vacant inode can't be damaged" {
+  var volume = small_volume()
+  _ = volume.create_file(root, "a")
+  volume.remove(root, "a")
+  var twin = copy volume
+  stranger = twin.create_file(root, "b")
+  expect not volume.exists(stranger)
+  expect volume.damage(:link_count(stranger, 3)) fails :gone
+}

@@ -59,7 +59,7 @@ fn nodes(volume: Volume) -> (List<Node>, List<Node>, List<Node>) {
     node = volume.inodes.node_at(index)
     if node.generation > 0 { gone.push(Node { index, generation: node.generation - 1 }) }
     match inode {
-      :vacant => {}
+      :vacant => gone.push(node)
       :file(_) => files.push(node)
       :directory(_) => directories.push(node)
     }
