@@ -20,36 +20,38 @@ pub type Checker {
   // These are the shadow tables until the swap, the retired ones after it, and empty between
   // checks. They're allocated with the volume, so that starting a check holds nobody up.
   pub readonly spare: Tables,
-  pub readonly scan: Scan? = none,
+  pub readonly is_scanning: Bool = false,
+  pub readonly scan: Scan,
   audit: Audit,
 }
 
 pub fn Checker.new(inode_count: Size, block_count: BlockCount) -> Checker {
   spare = Tables.new(inode_count, block_count)
-  Checker { audit: Audit.new(spare), spare }
+  Checker { scan: Scan.new(inode_count), audit: Audit.new(spare), spare }
 }
 
 pub fn Checker.phase(self) -> Phase {
-  if @scan is not none { :scanning } else if @audit.is_running() { :reporting } else { :idle }
+  if @is_scanning { :scanning } else if @audit.is_running() { :reporting } else { :idle }
 }
 
 pub fn Checker.start(edit self, volume: Inodes) {
   require @phase() is :idle
 
-  @scan = Scan.start(volume, edit @spare)
+  @scan.start(volume, edit @spare)
+  @is_scanning = true
 }
 
 pub fn Checker.step(edit self, volume: Inodes, edit live: Tables, budget: Budget) -> Progress {
   var reads = 0
-  if edit @scan is some(running) {
-    if running.is_complete() {
+  if @is_scanning {
+    if @scan.is_complete() {
       // Any name or run could bear on any record, so nothing goes in until all are covered.
       swap(edit live, edit @spare)
-      @audit.start(volume, live, edit @spare, running.dead_names)
-      @scan = none
+      @audit.start(volume, live, edit @spare, @scan.dead_names)
+      @is_scanning = false
       reads = 1
     } else {
-      reads = running.advance(volume, edit @spare, budget)
+      reads = @scan.advance(volume, edit @spare, budget)
     }
   } else {
     reads = @audit.advance(volume, live, edit @spare, budget)
@@ -60,11 +62,16 @@ pub fn Checker.step(edit self, volume: Inodes, edit live: Tables, budget: Budget
 
 // Call this for each change to the primary records, before it's applied to the live tables.
 pub fn Checker.hook(edit self, volume: Inodes, live: Tables, change: Change) {
-  if edit @scan is some(running) {
-    running.pass_on(edit @spare, change)
+  if @is_scanning {
+    @scan.pass_on(edit @spare, change)
   } else if @audit.is_running() {
     @audit.before(volume, live, edit @spare, change)
   }
+}
+
+// Call this before an inode gains a slot.
+pub fn Checker.before_growth(edit self, volume: Inodes, inode: Size) {
+  @scan.before_growth(volume, inode)
 }
 
 // The next two keep a fault that comes after the swap out of this check's report, which would

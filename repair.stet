@@ -142,6 +142,7 @@ pub fn Volume.append(edit self, file: Node, bytes: [u8]) fails Refusal {
   needed = @blocks.needed_for(size + bytes.size) - @blocks.needed_for(size)
   runs = @tables.free_map.find_space(needed, @search_from) else fail Refusal.no_space
   for run in runs {
+    @checker.before_growth(@inodes, file.index)
     @inodes.file(file).push_run(run)
     @apply(:added(@last_place(file), :run(run)))
     @search_from = run.word()
@@ -189,12 +190,13 @@ pub fn Volume.step(edit self, budget: Budget) -> Progress {
   claim identical(@inodes, old @inodes) and identical(@blocks, old @blocks)
 
   // The step after the scan's last puts the shadow tables in, and no other step changes a table.
-  spec swaps = old @checker.scan is some(scan) and scan.is_complete()
+  spec swaps = old @checker.is_scanning and (old @checker.scan).is_complete()
   claim identical(@tables, if swaps { old @checker.spare } else { old @tables })
 
   // Nothing is installed while any place at all is left to scan.
   claim every place: Place {
-    identical(@tables, old @tables) or (old @checker.scan is some(scan) and scan.covers(place))
+    identical(@tables, old @tables)
+      or (old @checker.is_scanning and (old @checker.scan).covers(place))
   }
 
   @checker.step(@inodes, edit @tables, budget)
@@ -227,6 +229,7 @@ fn Volume.require_unused(self, directory: Node, name: Str) {
 }
 
 fn Volume.add_entry(edit self, directory: Node, name: Str, node: Node) {
+  @checker.before_growth(@inodes, directory.index)
   @inodes.directory(directory).entries[name] = node
   @apply(:added(@last_place(directory), :name(node.index)))
 }

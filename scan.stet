@@ -4,32 +4,44 @@
 // the covered side: the scan adds each as it crosses it, and the hook passes on changes to those it
 // has crossed. A change on the other side is left for the scan to find.
 //
-// The scan runs from the last record to the first. New inodes and new slots come at the end, so
-// they're covered from birth, and callers can't keep it from finishing by adding more.
+// The scan runs from the last record to the first. New inodes come at the end, so they're covered
+// from birth, and so are the slots that an inode gains before the scan gets to it. Callers
+// therefore can't make a scan longer by adding records.
 
 import ./inodes { Inodes, Place, Record }
 import ./tables { Change, Tables }
 
+const no_slot: Size = Size.largest()
+
 pub type Scan {
   // This place and every later one are covered.
-  pub readonly position: Place,
+  pub readonly position: Place = Place { inode: 0, slot: 0 },
+
+  // For each inode that has grown before the scan entered it, this slot and the rest are covered
+  // too.
+  pub readonly first_new_slots: List<Size>,
 
   // How many covered names lead to a file that has been freed.
   pub readonly dead_names: Int = 0,
 }
 
+pub fn Scan.new(inode_count: Size) -> Scan {
+  Scan { first_new_slots: List.filled(inode_count, no_slot) }
+}
+
 // `shadow` has to be empty.
-pub fn Scan.start(volume: Inodes, edit shadow: Tables) -> Scan {
+pub fn Scan.start(edit self, volume: Inodes, edit shadow: Tables) {
   shadow.add(:name(inodes.root.index))
-  Scan { position: Place { inode: volume.all.size, slot: 0 } }
+  @position = Place { inode: volume.all.size, slot: 0 }
+  @dead_names = 0
 }
 
 pub fn Scan.covers(self, place: Place) -> Bool {
-  place.inode > @position.inode or (place.inode == @position.inode and place.slot >= @position.slot)
+  if place.inode < @position.inode { return place.slot >= @first_new_slots[place.inode] }
+  place.inode > @position.inode or place.slot >= @position.slot
 }
 
 pub fn Scan.is_complete(self) -> Bool {
-  claim result == @covers(Place { inode: 0, slot: 0 })
   claim every place: Place {
     if result { @covers(place) }
   }
@@ -41,9 +53,12 @@ pub fn Scan.is_complete(self) -> Bool {
 pub fn Scan.advance(edit self, volume: Inodes, edit shadow: Tables, budget: Size) -> Size {
   claim result <= budget and (result == budget or @is_complete())
   claim Scan.read_next.calls.size == result
+  claim result >= 1 or identical(self, old self)
 
   var reads = 0
   while reads < budget and not @is_complete() {
+    invariant reads >= 1 or identical(self, old self)
+
     @read_next(volume, edit shadow)
     reads += 1
   }
@@ -71,13 +86,21 @@ fn Scan.read_next(edit self, volume: Inodes, edit shadow: Tables) {
 
   Place { inode, slot } = @position
   if slot == 0 {
-    @position = Place { inode: inode - 1, slot: volume.slot_count(inode - 1) }
+    first_new = replace(edit @first_new_slots[inode - 1], no_slot)
+    @position = Place { inode: inode - 1, slot: min(volume.slot_count(inode - 1), first_new) }
   } else if volume.record(Place { inode, slot: slot - 1 }) is some(record) {
     @add(edit shadow, record)
     @position.slot -= 1
   } else {
     // The inode has shrunk or been freed since the scan entered it.
     @position.slot = volume.slot_count(inode)
+  }
+}
+
+// Call this before an inode gains a slot.
+pub fn Scan.before_growth(edit self, volume: Inodes, inode: Size) {
+  if inode < @position.inode {
+    @first_new_slots[inode] = min(@first_new_slots[inode], volume.slot_count(inode))
   }
 }
 

@@ -1,13 +1,14 @@
 // The plain version of a check: it stops the world, and counts a name and a block at a time.
 
-import ../inodes { Place }
 import ../repair { Volume }
 import ../tables { Tables }
 
 pub data Recount { links: List<Int>, owners: List<Int>, dead_names: Int = 0 }
 
-// Counts the records at `from` and after it.
-pub fn recount(volume: Volume, from: Place = Place { inode: 0, slot: 0 }) -> Recount {
+pub fn recount(volume: Volume) -> Recount { recount_where(volume, (_, _) => true) }
+
+// Counts the records whose inode and slot pass a test.
+fn recount_where(volume: Volume, is_wanted: fn(Size, Size) -> Bool) -> Recount {
   var counts = Recount {
     links: List.filled(volume.tables.links.size, 0),
     owners: List.filled(volume.tables.free_map.block_count, 0),
@@ -18,11 +19,11 @@ pub fn recount(volume: Volume, from: Place = Place { inode: 0, slot: 0 }) -> Rec
     match inode {
       :vacant => {}
       :file(file) => for slot, run in file.runs {
-        if (index, slot) < (from.inode, from.slot) { continue }
+        if not is_wanted(index, slot) { continue }
         for n in 0..Int(run.count) { counts.owners[n + run.first] += 1 }
       }
       :directory(directory) => for slot, node in directory.entries.values() {
-        if (index, slot) < (from.inode, from.slot) { continue }
+        if not is_wanted(index, slot) { continue }
         if volume.exists(node) { counts.links[node.index] += 1 } else { counts.dead_names += 1 }
       }
     }
@@ -47,8 +48,22 @@ pub fn Recount.expect_in(self, found: Tables) {
 
 // While a scan runs, its shadow tables hold each covered record once, and nothing else.
 pub fn expect_exact_shadow(volume: Volume) {
-  scan = volume.checker.scan else return
-  covered = recount(volume, scan.position)
+  if volume.phase() is not :scanning { return }
+  scan = volume.checker.scan
+  covered = recount_where(volume, (inode, slot) => {
+    (inode, slot) >= (scan.position.inode, scan.position.slot)
+      or slot >= scan.first_new_slots[inode]
+  })
+
   covered.expect_in(volume.checker.spare)
   expect scan.dead_names == covered.dead_names
+}
+
+// Returns the reads that a scan of a quiet volume takes: one for each inode, name and run.
+pub fn scan_length(volume: Volume) -> Int {
+  volume.inodes.all.sum(inode => match inode {
+    :vacant => 1
+    :file(file) => 1 + file.runs.size
+    :directory(directory) => 1 + directory.entries.size
+  })
 }
