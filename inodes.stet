@@ -19,7 +19,7 @@ pub const root = Node { index: 0, generation: 0 }
 pub data File { size: Size = 0, runs: List<Run> = [] }
 
 // Adds blocks at the end, as part of the last run if they follow on from it.
-pub fn File.push_run(edit self, run: Run) {
+fn File.push_run(edit self, run: Run) {
   if edit @runs.last() is some(last) and last.word() == run.word() and last.end() == run.first {
     last = Run { first: last.first, count: last.count + run.count }
   } else {
@@ -28,7 +28,7 @@ pub fn File.push_run(edit self, run: Run) {
 }
 
 // Takes at most `limit` blocks off the end of the last run, and returns them.
-pub fn File.pop_run(edit self, limit: Size) -> Run {
+fn File.pop_run(edit self, limit: Size) -> Run {
   require limit >= 1
 
   last = @runs.pop() else panic("a file has enough blocks for its size")
@@ -46,6 +46,9 @@ pub type Inode = vacant | file(File) | directory(Box<Directory>)
 pub type Record = name(Size) | dead_name | run(Run)
 
 pub data Place { inode: Size, slot: Size }
+
+// A name was removed from `gap`, and the one at `last` moved there, unless that's the same place.
+pub data Removal { gap: Place, removed: Record, last: Place, moved: Record }
 
 pub type Refusal =
   | gone
@@ -133,15 +136,15 @@ pub fn Inodes.name_of(self, node: Node) -> Record {
   if @is_current(node) { :name(node.index) } else { :dead_name }
 }
 
-pub fn Inodes.file(self, node: Node) -> edit File fails Refusal {
+pub fn Inodes.file(self, node: Node) -> read File fails Refusal {
   if not @has(node) { fail Refusal.gone }
-  :file(file) = edit @all[node.index] else fail Refusal.not_a_file
+  :file(file) = @all[node.index] else fail Refusal.not_a_file
   file
 }
 
-pub fn Inodes.directory(self, node: Node) -> edit Directory fails Refusal {
+pub fn Inodes.directory(self, node: Node) -> read Directory fails Refusal {
   if not @has(node) { fail Refusal.gone }
-  :directory(directory) = edit @all[node.index] else fail Refusal.not_a_directory
+  :directory(directory) = @all[node.index] else fail Refusal.not_a_directory
   directory.value
 }
 
@@ -170,4 +173,45 @@ pub fn Inodes.free(edit self, node: Node) {
   @all[node.index] = :vacant
   @generations[node.index] += 1
   @vacant.push(node.index)
+}
+
+// Returns where the new name is.
+pub fn Inodes.add_entry(edit self, inode: Size, name: Str, node: Node) -> Place {
+  :directory(directory) = edit @all[inode] else panic("callers look the directory up")
+  directory.value.entries[name] = node
+  Place { inode, slot: directory.entries.size - 1 }
+}
+
+pub fn Inodes.remove_entry(edit self, inode: Size, name: Str) -> Removal {
+  :directory(directory) = edit @all[inode] else panic("callers look the directory up")
+  edit entries = directory.value.entries
+  gap = Place { inode, slot: entries.position(name) else panic("callers look the name up") }
+  last = Place { inode, slot: entries.size - 1 }
+  (node, last_node) = (entries.value_at(gap.slot), entries.value_at(last.slot))
+  entries.swap_remove(name)
+  Removal { gap, removed: @name_of(node), last, moved: @name_of(last_node) }
+}
+
+pub fn Inodes.set_parent(edit self, inode: Size, parent: Node) {
+  :directory(directory) = edit @all[inode] else panic("callers look the directory up")
+  directory.value.parent = parent
+}
+
+// Adds blocks at the end of a file, and returns where they are.
+pub fn Inodes.push_run(edit self, inode: Size, run: Run) -> Place {
+  :file(file) = edit @all[inode] else panic("callers look the file up")
+  file.push_run(run)
+  Place { inode, slot: file.runs.size - 1 }
+}
+
+// Takes at most `limit` blocks off a file's last run, and returns them with where they were.
+pub fn Inodes.pop_run(edit self, inode: Size, limit: Size) -> (Place, Run) {
+  :file(file) = edit @all[inode] else panic("callers look the file up")
+  place = Place { inode, slot: file.runs.size - 1 }
+  (place, file.pop_run(limit))
+}
+
+pub fn Inodes.set_size(edit self, inode: Size, size: Size) {
+  :file(file) = edit @all[inode] else panic("callers look the file up")
+  file.size = size
 }

@@ -6,7 +6,7 @@ import ./blocks { Blocks }
 import ./checker { Checker }
 import ./findings
 import ./free_map
-import ./inodes { Directory, File, Inode, Inodes, Place }
+import ./inodes { Directory, File, Inode, Inodes, Place, Removal }
 import ./tables { Change, Tables }
 
 pub type BlockCount = free_map.BlockCount
@@ -134,7 +134,7 @@ pub fn Volume.rename(edit self, from: Node, name: Str, to: Node, new_name: Str) 
 
   @remove_entry(from, name)
   @add_entry(to, new_name, node)
-  if is_directory { @inodes.directory(node).parent = to }
+  if is_directory { @inodes.set_parent(node.index, to) }
 }
 
 pub fn Volume.append(edit self, file: Node, bytes: [u8]) fails Refusal {
@@ -142,13 +142,11 @@ pub fn Volume.append(edit self, file: Node, bytes: [u8]) fails Refusal {
   needed = @blocks.needed_for(size + bytes.size) - @blocks.needed_for(size)
   runs = @tables.free_map.find_space(needed, @search_from) else fail Refusal.no_space
   for run in runs {
-    @checker.before_growth(@inodes, file.index)
-    @inodes.file(file).push_run(run)
-    @apply(:added(@last_place(file), :run(run)))
+    @add_run(file, run)
     @search_from = run.word()
   }
 
-  @inodes.file(file).size += bytes.size
+  @inodes.set_size(file.index, size + bytes.size)
   @blocks.write_end(@inodes.file(file), bytes)
 }
 
@@ -156,14 +154,8 @@ pub fn Volume.append(edit self, file: Node, bytes: [u8]) fails Refusal {
 pub fn Volume.truncate(edit self, file: Node, size: Size) fails Refusal {
   if size > @size(file) { fail Refusal.past_end }
   var excess = @blocks.needed_for(@size(file)) - @blocks.needed_for(size)
-  while excess > 0 {
-    place = @last_place(file)
-    run = @inodes.file(file).pop_run(excess)
-    @apply(:removed(place, :run(run)))
-    excess -= run.count
-  }
-
-  @inodes.file(file).size = size
+  while excess > 0 { excess -= @remove_run(file, excess).count }
+  @inodes.set_size(file.index, size)
 }
 
 // Frees an orphan. To keep one instead, give it a name with `link`.
@@ -230,32 +222,37 @@ fn Volume.require_unused(self, directory: Node, name: Str) {
 
 fn Volume.add_entry(edit self, directory: Node, name: Str, node: Node) {
   @checker.before_growth(@inodes, directory.index)
-  @inodes.directory(directory).entries[name] = node
-  @apply(:added(@last_place(directory), :name(node.index)))
+  place = @inodes.add_entry(directory.index, name, node)
+  @apply(:added(place, :name(node.index)))
 }
 
 fn Volume.remove_entry(edit self, directory: Node, name: Str) {
-  last = @last_place(directory)
-  edit entries = @inodes.directory(directory).entries
-  gap = Place { ..last, slot: entries.position(name) else panic("callers look the name up") }
-  (node, last_node) = (entries.value_at(gap.slot), entries.value_at(last.slot))
-  entries.swap_remove(name)
-  @apply(:removed(gap, @inodes.name_of(node)))
+  Removal { gap, removed, last, moved } = @inodes.remove_entry(directory.index, name)
+  @apply(:removed(gap, removed))
 
   // The last entry has moved into the gap, which may have taken it across the scan position.
   if gap != last {
-    moved = @inodes.name_of(last_node)
     @apply(:removed(last, moved))
     @apply(:added(gap, moved))
   }
 }
 
-fn Volume.last_place(self, node: Node) -> Place {
-  Place { inode: node.index, slot: @inodes.slot_count(node.index) - 1 }
+fn Volume.add_run(edit self, file: Node, run: Run) {
+  @checker.before_growth(@inodes, file.index)
+  place = @inodes.push_run(file.index, run)
+  @apply(:added(place, :run(run)))
 }
 
+// Lets go of at most `limit` blocks from the end of a file, and returns them.
+fn Volume.remove_run(edit self, file: Node, limit: Size) -> Run {
+  (place, run) = @inodes.pop_run(file.index, limit)
+  @apply(:removed(place, :run(run)))
+  run
+}
+
+// Frees a file or an empty directory.
 fn Volume.free(edit self, node: Node) {
-  if not @is_directory(node) { @truncate(node, 0) }
+  while @inodes.slot_count(node.index) > 0 { _ = @remove_run(node, free_map.word_bits) }
   @apply(:freed(node.index))
   @inodes.free(node)
 }
