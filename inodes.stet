@@ -1,6 +1,7 @@
 // The volume's primary records: its files and directories. The link counts and the free map can
 // both be worked out from these, so a check trusts them and only reads them.
 
+import ./counting { Region, Subject, count }
 import ./free_map { Run }
 
 // Refers to a file or a directory of one volume. Once that's gone it refers to nothing, even if
@@ -94,8 +95,81 @@ pub type Inodes {
   generations: List<Int>,
   vacant: List<Size>,
 }
+  claim 1 <= @all.size <= @capacity and @generations.size == @all.size and @all[0] is :directory(_)
+  claim every index in @vacant { index < @all.size and @all[index] is :vacant }
+  claim every j in 0..@vacant.size {
+    every i in 0..j { @vacant[i] != @vacant[j] }
+  }
+  // No name leads to the root or to a vacant inode, and a dead name can't come back to life.
+  claim every inode in 0..@all.size {
+    every slot: Size {
+      if entry_in(@all[inode], slot) is some(node) {
+        0 < node.index < @all.size
+          and node.generation + Int(@all[node.index] is :vacant) <= @generations[node.index]
+      }
+    }
+  }
+
+spec fn entry_in(inode: Inode, slot: Int) -> Node? {
+  :directory(directory) = inode else return none
+  if 0 <= slot < directory.entries.size { directory.entries.entry_list()[slot].value } else { none }
+}
+
+pub spec fn slots_in(inode: Inode) -> Int {
+  match inode {
+    :vacant => 0
+    :file(file) => file.runs.size
+    :directory(directory) => directory.entries.size
+  }
+}
+
+pub spec fn Inodes.slots(self, inode: Int) -> Int {
+  claim 0 <= result <= 1 << 48
+
+  if 0 <= inode < @all.size { slots_in(@all[inode]) } else { 0 }
+}
+
+pub spec fn Inodes.record_at(self, inode: Int, slot: Int) -> Record? {
+  claim (result is not none) == (0 <= slot < @slots(inode))
+
+  if not 0 <= slot < @slots(inode) { return none }
+  if @all[inode] is :file(file) { return :run(file.runs[slot]) }
+  node = try entry_in(@all[inode], slot)
+  if @generations.get(node.index) == node.generation { :name(node.index) } else { :dead_name }
+}
+
+pub spec fn Inodes.is_vacant(self, inode: Size) -> Bool {
+  inode >= @all.size or @all[inode] is :vacant
+}
+
+pub spec fn Inodes.has_directory(self, inode: Size) -> Bool {
+  inode < @all.size and @all[inode] is :directory(_)
+}
+
+pub spec fn Inodes.generation(self, inode: Size) -> Int { @generations.get(inode) else 0 }
+
+// An inode holds the same file or directory as it did, or is still vacant.
+pub spec fn Inodes.has_same_node(self, before: Inodes, inode: Size) -> Bool {
+  @generation(inode) == before.generation(inode)
+    and @is_vacant(inode) == before.is_vacant(inode)
+    and @has_directory(inode) == before.has_directory(inode)
+}
+
+pub spec fn Inodes.has_same_nodes(self, before: Inodes) -> Bool {
+  @all.size == before.all.size and every inode: Size { @has_same_node(before, inode) }
+}
+
+pub spec fn Inodes.has_same_counts(self, before: Inodes) -> Bool {
+  every region: Region {
+    every subject: Subject {
+      count(self, region, subject) == count(before, region, subject)
+    }
+  }
+}
 
 pub fn Inodes.new(capacity: Size) -> Inodes {
+  require capacity >= 1
+
   top: Inode = :directory(Box.of(Directory { parent: root }))
   Inodes { capacity, all: [top], generations: [0], vacant: [] }
 }
@@ -114,6 +188,8 @@ pub fn Inodes.is_directory(self, node: Node) -> Bool {
 }
 
 pub fn Inodes.slot_count(self, inode: Size) -> Size {
+  claim result == @slots(inode)
+
   match @all[inode] {
     :vacant => 0
     :file(file) => file.runs.size
@@ -122,6 +198,8 @@ pub fn Inodes.slot_count(self, inode: Size) -> Size {
 }
 
 pub fn Inodes.record(self, place: Place) -> Record? {
+  claim result == @record_at(place.inode, place.slot)
+
   match @all[place.inode] {
     :vacant => none
     :file(file) => :run(try file.runs.get(place.slot))
@@ -156,19 +234,51 @@ pub fn Inodes.is_within(self, directory: Node, ancestor: Node) -> Bool fails Ref
 }
 
 pub fn Inodes.allocate(edit self, take inode: Inode) -> Node {
-  if @vacant.pop() is some(index) {
-    @all[index] = inode
-    return @node_at(index)
+  proved require inode is not :vacant and slots_in(inode) == 0
+
+  claim if fails { identical(self, old self) }
+  claim if succeeds {
+    (old self).is_vacant(result.index)
+      and @has(result)
+      and @has_same_counts(old self)
+      and every other: Size { other == result.index or @has_same_node(old self, other) }
   }
 
-  if @all.size >= @capacity { fail Refusal.no_inodes }
-  @all.push(inode)
-  @generations.push(0)
-  Node { index: @all.size - 1, generation: 0 }
+  var index = @all.size
+  if @vacant.pop() is some(reused) {
+    index = reused
+    @all[index] = inode
+  } else {
+    if @all.size >= @capacity { fail Refusal.no_inodes }
+    @all.push(inode)
+    @generations.push(0)
+  }
+
+  prove every region: Region {
+    every subject: Subject {
+      count(self, region, subject) == count(old self, region, subject)
+    }
+  } by {
+    counting.records_are_same(old self, self, region, subject)
+  }
+
+  @node_at(index)
 }
 
 pub fn Inodes.free(edit self, node: Node) {
   require @has(node)
+  proved require node.index != 0 and @slots(node.index) == 0
+
+  claim @all.size == old @all.size and @is_vacant(node.index)
+  claim every other: Size { other == node.index or @has_same_node(old self, other) }
+  claim every region: Region {
+    every subject: Subject {
+      count(self, region, subject)
+        == counting.count_once_freed(old self, node.index, region, subject)
+    }
+  } by {
+    counting.names_die(old self, self, node.index, region, subject)
+  }
 
   @all[node.index] = :vacant
   @generations[node.index] += 1
@@ -177,12 +287,40 @@ pub fn Inodes.free(edit self, node: Node) {
 
 // Returns where the new name is.
 pub fn Inodes.add_entry(edit self, inode: Size, name: Str, node: Node) -> Place {
+  proved require node.index != 0 and @has(node)
+
+  claim @has_same_nodes(old self)
+  claim every region: Region {
+    every subject: Subject {
+      count(self, region, subject)
+        == count(old self, region, subject) + region.weight(result, :name(node.index), subject)
+    }
+  } by {
+    counting.records_differ(old self, self, result, result, region, subject)
+  }
+
   :directory(directory) = edit @all[inode] else panic("callers look the directory up")
-  directory.value.entries[name] = node
+  if directory.value.entries.put(name, node) is not none {
+    panic("callers see that the name is unused")
+  }
+
   Place { inode, slot: directory.entries.size - 1 }
 }
 
 pub fn Inodes.remove_entry(edit self, inode: Size, name: Str) -> Removal {
+  claim @has_same_nodes(old self)
+  claim every region: Region {
+    every subject: Subject {
+      count(self, region, subject)
+        == count(old self, region, subject)
+          - region.weight(result.gap, result.removed, subject)
+          - region.weight(result.last, result.moved, subject)
+          + region.weight(result.gap, result.moved, subject)
+    }
+  } by {
+    counting.records_differ(old self, self, result.gap, result.last, region, subject)
+  }
+
   :directory(directory) = edit @all[inode] else panic("callers look the directory up")
   edit entries = directory.value.entries
   gap = Place { inode, slot: entries.position(name) else panic("callers look the name up") }
@@ -193,12 +331,31 @@ pub fn Inodes.remove_entry(edit self, inode: Size, name: Str) -> Removal {
 }
 
 pub fn Inodes.set_parent(edit self, inode: Size, parent: Node) {
+  claim @has_same_nodes(old self) and @has_same_counts(old self)
+
   :directory(directory) = edit @all[inode] else panic("callers look the directory up")
   directory.value.parent = parent
+  prove every region: Region {
+    every subject: Subject {
+      count(self, region, subject) == count(old self, region, subject)
+    }
+  } by {
+    counting.records_are_same(old self, self, region, subject)
+  }
 }
 
 // Adds blocks at the end of a file, and returns where they are.
 pub fn Inodes.push_run(edit self, inode: Size, run: Run) -> Place {
+  claim @has_same_nodes(old self)
+  claim every region: Region {
+    every subject: Subject {
+      count(self, region, subject)
+        == count(old self, region, subject) + region.weight(result, :run(run), subject)
+    }
+  } by {
+    counting.records_differ(old self, self, result, result, region, subject)
+  }
+
   :file(file) = edit @all[inode] else panic("callers look the file up")
   file.push_run(run)
   Place { inode, slot: file.runs.size - 1 }
@@ -206,12 +363,31 @@ pub fn Inodes.push_run(edit self, inode: Size, run: Run) -> Place {
 
 // Takes at most `limit` blocks off a file's last run, and returns them with where they were.
 pub fn Inodes.pop_run(edit self, inode: Size, limit: Size) -> (Place, Run) {
+  claim @has_same_nodes(old self)
+  claim every region: Region {
+    every subject: Subject {
+      count(self, region, subject)
+        == count(old self, region, subject) - region.weight(result.0, :run(result.1), subject)
+    }
+  } by {
+    counting.records_differ(old self, self, result.0, result.0, region, subject)
+  }
+
   :file(file) = edit @all[inode] else panic("callers look the file up")
   place = Place { inode, slot: file.runs.size - 1 }
   (place, file.pop_run(limit))
 }
 
 pub fn Inodes.set_size(edit self, inode: Size, size: Size) {
+  claim @has_same_nodes(old self) and @has_same_counts(old self)
+
   :file(file) = edit @all[inode] else panic("callers look the file up")
   file.size = size
+  prove every region: Region {
+    every subject: Subject {
+      count(self, region, subject) == count(old self, region, subject)
+    }
+  } by {
+    counting.records_are_same(old self, self, region, subject)
+  }
 }

@@ -92,6 +92,8 @@ pub fn Volume.create_directory(edit self, parent: Node, name: Str) -> Node fails
 }
 
 fn Volume.create(edit self, directory: Node, name: Str, take inode: Inode) -> Node {
+  proved require inode is not :vacant and inodes.slots_in(inode) == 0
+
   @require_unused(directory, name)
   node = @inodes.allocate(inode)
   @apply(:allocated(node.index))
@@ -108,6 +110,13 @@ pub fn Volume.link(edit self, directory: Node, name: Str, file: Node) fails Refu
 
 // Removes a name of a file or an empty directory. A file is freed when its link count reaches 0.
 pub fn Volume.remove(edit self, directory: Node, name: Str) fails Refusal {
+  // No other node is freed.
+  claim every other: Node {
+    if (old self).exists(other) and not @exists(other) {
+      (old self).entry(directory, name) == other
+    }
+  }
+
   node = @entry(directory, name)
   is_directory = @is_directory(node)
   if is_directory and not @inodes.directory(node).entries.is_empty() { fail Refusal.not_empty }
@@ -221,12 +230,18 @@ fn Volume.require_unused(self, directory: Node, name: Str) {
 }
 
 fn Volume.add_entry(edit self, directory: Node, name: Str, node: Node) {
+  proved require node.index != 0 and @inodes.has(node)
+
+  claim @inodes.has_same_nodes(old @inodes)
+
   @checker.before_growth(@inodes, directory.index)
   place = @inodes.add_entry(directory.index, name, node)
   @apply(:added(place, :name(node.index)))
 }
 
 fn Volume.remove_entry(edit self, directory: Node, name: Str) {
+  claim @inodes.has_same_nodes(old @inodes)
+
   Removal { gap, removed, last, moved } = @inodes.remove_entry(directory.index, name)
   @apply(:removed(gap, removed))
 
@@ -238,6 +253,8 @@ fn Volume.remove_entry(edit self, directory: Node, name: Str) {
 }
 
 fn Volume.add_run(edit self, file: Node, run: Run) {
+  claim @inodes.has_same_nodes(old @inodes)
+
   @checker.before_growth(@inodes, file.index)
   place = @inodes.push_run(file.index, run)
   @apply(:added(place, :run(run)))
@@ -245,6 +262,8 @@ fn Volume.add_run(edit self, file: Node, run: Run) {
 
 // Lets go of at most `limit` blocks from the end of a file, and returns them.
 fn Volume.remove_run(edit self, file: Node, limit: Size) -> Run {
+  claim @inodes.has_same_nodes(old @inodes)
+
   (place, run) = @inodes.pop_run(file.index, limit)
   @apply(:removed(place, :run(run)))
   run
@@ -252,6 +271,12 @@ fn Volume.remove_run(edit self, file: Node, limit: Size) -> Run {
 
 // Frees a file or an empty directory.
 fn Volume.free(edit self, node: Node) {
+  proved require node.index != 0
+
+  claim every other: Size {
+    other == node.index or @inodes.has_same_node(old @inodes, other)
+  }
+
   while @inodes.slot_count(node.index) > 0 { _ = @remove_run(node, free_map.word_bits) }
   @apply(:freed(node.index))
   @inodes.free(node)
