@@ -8,6 +8,7 @@
 // from birth, and so are the slots that an inode gains before the scan gets to it. Callers
 // therefore can't make a scan longer by adding records.
 
+import ./counting { Region, Subject, count }
 import ./inodes { Inodes, Place, Record }
 import ./tables { Change, Tables }
 
@@ -24,26 +25,46 @@ pub type Scan {
   // How many covered names lead to a file that has been freed.
   pub readonly dead_names: Int = 0,
 }
+  claim every inode in @position.inode..@first_new_slots.size { @first_new_slots[inode] == no_slot }
+
+pub spec fn Scan.covered(self) -> Region {
+  Region { start: @position, first_slots: @first_new_slots }
+}
+
+// Each covered record has been counted exactly once, and nothing else has.
+pub spec fn Scan.is_exact(self, volume: Inodes, shadow: Tables) -> Bool {
+  shadow.match_records(volume, @covered()) and @dead_names == count(volume, @covered(), :dead_names)
+}
 
 pub fn Scan.new(inode_count: Size) -> Scan {
   Scan { first_new_slots: List.filled(inode_count, no_slot) }
 }
 
-// `shadow` has to be empty.
 pub fn Scan.start(edit self, volume: Inodes, edit shadow: Tables) {
+  require @is_complete()
+
+  claim if (old shadow).are_empty() { @is_exact(volume, shadow) }
+
   shadow.add(:name(inodes.root.index))
   @position = Place { inode: volume.all.size, slot: 0 }
   @dead_names = 0
+  prove every subject: Subject {
+    count(volume, @covered(), subject) == Int(subject == :inode(0))
+  } by {
+    counting.region_is_empty(volume, @covered(), subject)
+  }
 }
 
 pub fn Scan.covers(self, place: Place) -> Bool {
+  claim result == @covered().has(place.inode, place.slot)
+
   if place.inode < @position.inode { return place.slot >= @first_new_slots[place.inode] }
   place.inode > @position.inode or place.slot >= @position.slot
 }
 
 pub fn Scan.is_complete(self) -> Bool {
   claim every place: Place {
-    if result { @covers(place) }
+    if result { @covered().has(place.inode, place.slot) }
   }
 
   @position.inode == 0 and @position.slot == 0
@@ -54,10 +75,12 @@ pub fn Scan.advance(edit self, volume: Inodes, edit shadow: Tables, budget: Size
   claim result <= budget and (result == budget or @is_complete())
   claim Scan.read_next.calls.size == result
   claim result >= 1 or identical(self, old self)
+  claim if (old self).is_exact(volume, old shadow) { @is_exact(volume, shadow) }
 
   var reads = 0
   while reads < budget and not @is_complete() {
     invariant reads >= 1 or identical(self, old self)
+    invariant if (old self).is_exact(volume, old shadow) { @is_exact(volume, shadow) }
 
     @read_next(volume, edit shadow)
     reads += 1
@@ -70,19 +93,23 @@ fn Scan.read_next(edit self, volume: Inodes, edit shadow: Tables) {
   require not @is_complete()
 
   spec next = Place { inode: old @position.inode, slot: max(old @position.slot - 1, 0) }
-  spec crossed = if old @position.slot > 0 { volume.record(next) } else { none }
+  spec crossed = if old @position.slot > 0 { volume.record_at(next.inode, next.slot) } else { none }
 
   // The position only goes one way, and crosses no record but the one that it counts.
   claim (@position.inode, @position.slot) < (old @position.inode, old @position.slot)
   claim every place: Place {
-    if place.inode < volume.all.size and volume.record(place) is not none {
-      @covers(place) == ((old self).covers(place) or (crossed is not none and place == next))
+    if volume.record_at(place.inode, place.slot) is not none {
+      @covered().has(place.inode, place.slot)
+        == ((old self).covered().has(place.inode, place.slot)
+          or (crossed is not none and place == next))
     }
   }
 
   claim every inode in 0..shadow.links.size {
     shadow.links[inode] == (old shadow).links[inode] + Int(crossed == :name(inode))
   }
+
+  claim if (old self).is_exact(volume, old shadow) { @is_exact(volume, shadow) }
 
   Place { inode, slot } = @position
   if slot == 0 {
@@ -95,10 +122,24 @@ fn Scan.read_next(edit self, volume: Inodes, edit shadow: Tables) {
     // The inode has shrunk or been freed since the scan entered it.
     @position.slot = volume.slot_count(inode)
   }
+
+  prove every subject: Subject {
+    count(volume, @covered(), subject) - count(volume, (old self).covered(), subject)
+      == if crossed is some(record) { counting.weight(record, subject) } else { 0 }
+  } by {
+    counting.regions_differ(volume, (old self).covered(), @covered(), next, subject)
+  }
 }
 
 // Call this before an inode gains a slot.
 pub fn Scan.before_growth(edit self, volume: Inodes, inode: Size) {
+  claim @dead_names == old @dead_names and @position == old @position
+  claim every subject: Subject {
+    count(volume, @covered(), subject) == count(volume, (old self).covered(), subject)
+  } by {
+    counting.regions_differ(volume, (old self).covered(), @covered(), @position, subject)
+  }
+
   if inode < @position.inode {
     @first_new_slots[inode] = min(@first_new_slots[inode], volume.slot_count(inode))
   }
@@ -106,20 +147,15 @@ pub fn Scan.before_growth(edit self, volume: Inodes, inode: Size) {
 
 // The hook, which has to hear of every change to the primary records.
 pub fn Scan.pass_on(edit self, edit shadow: Tables, change: Change) {
-  claim @position == old @position
-  claim if change is :added(place, _) | :removed(place, _) and not @covers(place) {
-    identical(shadow, old shadow) and identical(self, old self)
+  claim @position == old @position and identical(@first_new_slots, old @first_new_slots)
+  claim shadow.follow(old shadow, change, @covered())
+  claim @dead_names == match change {
+    :freed(inode) => old @dead_names + (old shadow).link_count(inode)
+    else => change.applied_to(old @dead_names, @covered(), :dead_names)
   }
 
-  claim every inode in 0..shadow.links.size {
-    shadow.links[inode] == match change {
-      :added(place, :name(named)) if named == inode and @covers(place) =>
-        (old shadow).links[inode] + 1
-      :removed(place, :name(named)) if named == inode and @covers(place) =>
-        (old shadow).links[inode] - 1
-      :freed(freed) if freed == inode => 0
-      else => (old shadow).links[inode]
-    }
+  claim if change is :added(place, _) | :removed(place, _) and not @covers(place) {
+    identical(shadow, old shadow) and identical(self, old self)
   }
 
   match change {
