@@ -24,6 +24,18 @@ pub type Checker {
   pub readonly scan: Scan,
   audit: Audit,
 }
+  claim if @is_scanning {
+    not @audit.is_running()
+  } else {
+    @scan.is_complete() and @audit.has_cleared(@spare)
+  }
+
+// Both sets of tables are for this volume, which lets a report clear all that it retires.
+pub spec fn Checker.fits(self, volume: Inodes, live: Tables) -> Bool {
+  live.free_map.block_count == @spare.free_map.block_count
+    and live.skip_vacant(volume)
+    and (@is_scanning or @spare.skip_vacant(volume))
+}
 
 pub fn Checker.new(inode_count: Size, block_count: BlockCount) -> Checker {
   spare = Tables.new(inode_count, block_count)
@@ -37,11 +49,16 @@ pub fn Checker.phase(self) -> Phase {
 pub fn Checker.start(edit self, volume: Inodes) {
   require @phase() is :idle
 
+  claim @is_scanning and @scan.is_exact(volume, @spare)
+
+  proof audit.ends_empty(@audit, @spare)
   @scan.start(volume, edit @spare)
   @is_scanning = true
 }
 
 pub fn Checker.step(edit self, volume: Inodes, edit live: Tables, budget: Budget) -> Progress {
+  proved require @fits(volume, live)
+
   var reads = 0
   if @is_scanning {
     if @scan.is_complete() {
@@ -60,13 +77,19 @@ pub fn Checker.step(edit self, volume: Inodes, edit live: Tables, budget: Budget
   Progress { reads, findings: @audit.take_findings() }
 }
 
-// Call this for each change to the primary records, before it's applied to the live tables.
-pub fn Checker.hook(edit self, volume: Inodes, live: Tables, change: Change) {
+// Applies a change in the primary records to the live tables, once a running check has heard of it.
+pub fn Checker.apply(edit self, volume: Inodes, edit live: Tables, change: Change) {
+  proved require if change is :allocated(inode) and not @is_scanning {
+    @spare.link_count(inode) == 0
+  }
+
   if @is_scanning {
     @scan.pass_on(edit @spare, change)
   } else if @audit.is_running() {
     @audit.before(volume, live, edit @spare, change)
   }
+
+  live.apply(change)
 }
 
 // Call this before an inode gains a slot.

@@ -47,6 +47,7 @@ pub type FreeMap {
   extra_owners: Map<Int, [Int; word_bits]> = Map(),
 }
   claim @used.size == @block_count.ceil_div(word_bits)
+  claim every word, _ in @extra_owners { word < @used.size }
 
 pub spec fn FreeMap.marks(self, block: Int) -> Bool {
   0 <= block < @used.size * word_bits and has_bit(@used[block / word_bits], block % word_bits)
@@ -154,11 +155,18 @@ pub fn FreeMap.flip(edit self, block: Size) {
 
 // Returns a word's bits and leaves it empty, without changing the total.
 pub fn FreeMap.take_word(edit self, word: Size) -> u64 {
+  claim result == (old @used)[word] and @used == (old @used).with_item_at(word, 0)
+  claim every block: Size {
+    @extra(block) == if block / word_bits == word { 0 } else { (old self).extra(block) }
+  }
+
   if not @extra_owners.is_empty() { @extra_owners.swap_remove(word) }
   replace(edit @used[word], 0)
 }
 
 fn FreeMap.change_extra_owners(edit self, word: Size, bits: u64, change: Int) {
+  proved require word < @used.size
+
   claim every block: Size {
     is_changed = block / word_bits == word and has_bit(bits, block % word_bits)
     @extra(block) == (old self).extra(block) + if is_changed { change } else { 0 }

@@ -308,6 +308,8 @@ pub fn Inodes.add_entry(edit self, inode: Size, name: Str, node: Node) -> Place 
 }
 
 pub fn Inodes.remove_entry(edit self, inode: Size, name: Str) -> Removal {
+  claim result.removed is not :run(_) and result.moved is not :run(_)
+  claim if result.removed is :name(named) { not @is_vacant(named) }
   claim @has_same_nodes(old self)
   claim every region: Region {
     every subject: Subject {

@@ -4,10 +4,12 @@ pub module
 
 import ./blocks { Blocks }
 import ./checker { Checker }
+import ./counting { everywhere }
 import ./findings
 import ./free_map
 import ./inodes { Directory, File, Inode, Inodes, Place, Removal }
-import ./tables { Change, Tables }
+import ./scan
+import ./tables { Tables }
 
 pub type BlockCount = free_map.BlockCount
 pub type Budget = checker.Budget
@@ -34,14 +36,18 @@ pub type Damage = link_count(Node, u32) | flip_block(u32) | free_blocks(BlockCou
 // count that's too low frees a file that still has names, which are then dead. One that's too high
 // leaves an orphan, with no name. A block that's wrongly marked free is given to a second file.
 pub type Volume {
-  internal inodes: Inodes,
-  internal blocks: Blocks,
-  internal tables: Tables,
-  internal checker: Checker,
+  internal readonly inodes: Inodes,
+  internal readonly blocks: Blocks,
+  internal readonly tables: Tables,
+  internal readonly checker: Checker,
 
   // The word of the free map where the next search for space begins.
   search_from: Size = 0,
 }
+  // Each change is counted exactly once: whatever calls and faults come during a scan, its shadow
+  // tables equal a plain count of the records that it has covered.
+  claim if @checker.is_scanning { @checker.scan.is_exact(@inodes, @checker.spare) }
+  claim @checker.fits(@inodes, @tables)
 
 pub fn Volume.new(geometry: Geometry) -> Volume {
   var live = Tables.new(geometry.inode_count, geometry.block_count)
@@ -96,7 +102,7 @@ fn Volume.create(edit self, directory: Node, name: Str, take inode: Inode) -> No
 
   @require_unused(directory, name)
   node = @inodes.allocate(inode)
-  @apply(:allocated(node.index))
+  @checker.apply(@inodes, edit @tables, :allocated(node.index))
   @add_entry(directory, name, node)
   node
 }
@@ -194,12 +200,16 @@ pub fn Volume.step(edit self, budget: Budget) -> Progress {
   spec swaps = old @checker.is_scanning and (old @checker.scan).is_complete()
   claim identical(@tables, if swaps { old @checker.spare } else { old @tables })
 
+  // The tables that go in are right.
+  claim if swaps { @tables.match_records(@inodes, everywhere()) }
+
   // Nothing is installed while any place at all is left to scan.
   claim every place: Place {
     identical(@tables, old @tables)
       or (old @checker.is_scanning and (old @checker.scan).covers(place))
   }
 
+  proof if swaps { scan.ends_right(@checker.scan, @inodes, @checker.spare) }
   @checker.step(@inodes, edit @tables, budget)
 }
 
@@ -236,19 +246,19 @@ fn Volume.add_entry(edit self, directory: Node, name: Str, node: Node) {
 
   @checker.before_growth(@inodes, directory.index)
   place = @inodes.add_entry(directory.index, name, node)
-  @apply(:added(place, :name(node.index)))
+  @checker.apply(@inodes, edit @tables, :added(place, :name(node.index)))
 }
 
 fn Volume.remove_entry(edit self, directory: Node, name: Str) {
   claim @inodes.has_same_nodes(old @inodes)
 
   Removal { gap, removed, last, moved } = @inodes.remove_entry(directory.index, name)
-  @apply(:removed(gap, removed))
+  @checker.apply(@inodes, edit @tables, :removed(gap, removed))
 
   // The last entry has moved into the gap, which may have taken it across the scan position.
   if gap != last {
-    @apply(:removed(last, moved))
-    @apply(:added(gap, moved))
+    @checker.apply(@inodes, edit @tables, :removed(last, moved))
+    @checker.apply(@inodes, edit @tables, :added(gap, moved))
   }
 }
 
@@ -257,7 +267,7 @@ fn Volume.add_run(edit self, file: Node, run: Run) {
 
   @checker.before_growth(@inodes, file.index)
   place = @inodes.push_run(file.index, run)
-  @apply(:added(place, :run(run)))
+  @checker.apply(@inodes, edit @tables, :added(place, :run(run)))
 }
 
 // Lets go of at most `limit` blocks from the end of a file, and returns them.
@@ -265,7 +275,7 @@ fn Volume.remove_run(edit self, file: Node, limit: Size) -> Run {
   claim @inodes.has_same_nodes(old @inodes)
 
   (place, run) = @inodes.pop_run(file.index, limit)
-  @apply(:removed(place, :run(run)))
+  @checker.apply(@inodes, edit @tables, :removed(place, :run(run)))
   run
 }
 
@@ -278,12 +288,6 @@ fn Volume.free(edit self, node: Node) {
   }
 
   while @inodes.slot_count(node.index) > 0 { _ = @remove_run(node, free_map.word_bits) }
-  @apply(:freed(node.index))
+  @checker.apply(@inodes, edit @tables, :freed(node.index))
   @inodes.free(node)
-}
-
-// Every change that a call makes to the tables goes through here.
-fn Volume.apply(edit self, change: Change) {
-  @checker.hook(@inodes, @tables, change)
-  @tables.apply(change)
 }

@@ -8,7 +8,7 @@
 // from birth, and so are the slots that an inode gains before the scan gets to it. Callers
 // therefore can't make a scan longer by adding records.
 
-import ./counting { Region, Subject, count }
+import ./counting { Region, Subject, count, everywhere }
 import ./inodes { Inodes, Place, Record }
 import ./tables { Change, Tables }
 
@@ -36,14 +36,33 @@ pub spec fn Scan.is_exact(self, volume: Inodes, shadow: Tables) -> Bool {
   shadow.match_records(volume, @covered()) and @dead_names == count(volume, @covered(), :dead_names)
 }
 
+pub proof fn ends_right(scan: Scan, volume: Inodes, shadow: Tables) {
+  require scan.is_complete() and scan.is_exact(volume, shadow)
+
+  claim shadow.match_records(volume, everywhere()) and shadow.skip_vacant(volume)
+  claim scan.dead_names == count(volume, everywhere(), :dead_names)
+
+  prove every subject: Subject {
+    count(volume, scan.covered(), subject) == count(volume, everywhere(), subject)
+  } by {
+    counting.regions_differ(volume, scan.covered(), everywhere(), scan.position, subject)
+  }
+
+  prove every inode: Size {
+    if volume.is_vacant(inode) { shadow.link_count(inode) == 0 }
+  } by {
+    counting.vacant_has_no_names(volume, everywhere(), inode)
+  }
+}
+
 pub fn Scan.new(inode_count: Size) -> Scan {
   Scan { first_new_slots: List.filled(inode_count, no_slot) }
 }
 
 pub fn Scan.start(edit self, volume: Inodes, edit shadow: Tables) {
-  require @is_complete()
+  proved require @is_complete() and shadow.are_empty()
 
-  claim if (old shadow).are_empty() { @is_exact(volume, shadow) }
+  claim @is_exact(volume, shadow)
 
   shadow.add(:name(inodes.root.index))
   @position = Place { inode: volume.all.size, slot: 0 }

@@ -36,6 +36,13 @@ pub spec fn Tables.match_records(self, volume: Inodes, region: Region) -> Bool {
     })
 }
 
+// This holds even of damaged tables, since only a node that exists can be damaged.
+pub spec fn Tables.skip_vacant(self, volume: Inodes) -> Bool {
+  every inode: Size {
+    if volume.is_vacant(inode) { @link_count(inode) == 0 }
+  }
+}
+
 pub spec fn Tables.are_empty(self) -> Bool {
   @free_map.is_consistent()
     and (every inode: Size { @link_count(inode) == 0 })

@@ -235,3 +235,12 @@ proof fn slots_add(x: Census, y: Census, sum: Census, inode: Int, end: Int) {
 
   if end > 0 { slots_add(x, y, sum, inode, end - 1) }
 }
+
+pub proof fn vacant_has_no_names(volume: Inodes, region: Region, inode: Size) {
+  claim if volume.is_vacant(inode) { count(volume, region, :inode(inode)) == 0 }
+
+  if volume.is_vacant(inode) {
+    nothing_counts(Census { volume, region, subject: :inode(inode) })
+    unfold count(volume, region, :inode(inode))
+  }
+}
