@@ -41,6 +41,16 @@ pub spec fn count(volume: Inodes, region: Region, subject: Subject) -> Int {
   Int(subject == :inode(0)) + Census { volume, region, subject }.in_inodes(volume.all.size)
 }
 
+// There's no orphan, dead name or shared block, and a directory has just one name.
+pub spec fn is_unharmed(volume: Inodes) -> Bool {
+  count(volume, everywhere(), :dead_names) == 0
+    and (every block: Size { count(volume, everywhere(), :block(block)) <= 1 })
+    and every inode: Size {
+      names = count(volume, everywhere(), :inode(inode))
+      volume.is_vacant(inode) or if volume.has_directory(inode) { names == 1 } else { names >= 1 }
+    }
+}
+
 spec data Census { volume: Inodes, region: Region, subject: Subject }
 
 spec fn Census.in_inodes(self, end: Int) -> Int {

@@ -138,6 +138,28 @@ pub spec fn Inodes.record_at(self, inode: Int, slot: Int) -> Record? {
   if @generations.get(node.index) == node.generation { :name(node.index) } else { :dead_name }
 }
 
+pub spec fn Inodes.named(self, inode: Size, name: Str) -> Node? {
+  if inode < @all.size and @all[inode] is :directory(directory) {
+    directory.entries.get(name)
+  } else {
+    none
+  }
+}
+
+pub spec fn Inodes.has_same_names(self, before: Inodes) -> Bool {
+  every inode: Size {
+    every name: Text { @named(inode, name) == before.named(inode, name) }
+  }
+}
+
+pub spec fn Inodes.has_same_names_but(self, before: Inodes, directory: Size, changed: Str) -> Bool {
+  every inode: Size {
+    every name: Text {
+      (inode == directory and name == changed) or @named(inode, name) == before.named(inode, name)
+    }
+  }
+}
+
 pub spec fn Inodes.is_vacant(self, inode: Size) -> Bool {
   inode >= @all.size or @all[inode] is :vacant
 }
@@ -169,6 +191,13 @@ pub spec fn Inodes.has_same_counts(self, before: Inodes) -> Bool {
 
 pub fn Inodes.new(capacity: Size) -> Inodes {
   require capacity >= 1
+
+  claim result.all.size == 1
+  claim every subject: Subject {
+    count(result, counting.everywhere(), subject) == Int(subject == :inode(0))
+  } by {
+    counting.region_is_empty(result, counting.everywhere(), subject)
+  }
 
   top: Inode = :directory(Box.of(Directory { parent: root }))
   Inodes { capacity, all: [top], generations: [0], vacant: [] }
@@ -269,7 +298,7 @@ pub fn Inodes.free(edit self, node: Node) {
   require @has(node)
   proved require node.index != 0 and @slots(node.index) == 0
 
-  claim @all.size == old @all.size and @is_vacant(node.index)
+  claim @all.size == old @all.size and @is_vacant(node.index) and @has_same_names(old self)
   claim every other: Size { other == node.index or @has_same_node(old self, other) }
   claim every region: Region {
     every subject: Subject {
@@ -308,6 +337,7 @@ pub fn Inodes.add_entry(edit self, inode: Size, name: Str, node: Node) -> Place 
 }
 
 pub fn Inodes.remove_entry(edit self, inode: Size, name: Str) -> Removal {
+  claim @has_same_names_but(old self, inode, name)
   claim result.removed is not :run(_) and result.moved is not :run(_)
   claim if result.removed is :name(named) { not @is_vacant(named) }
   claim @has_same_nodes(old self)
@@ -365,6 +395,7 @@ pub fn Inodes.push_run(edit self, inode: Size, run: Run) -> Place {
 
 // Takes at most `limit` blocks off a file's last run, and returns them with where they were.
 pub fn Inodes.pop_run(edit self, inode: Size, limit: Size) -> (Place, Run) {
+  claim @has_same_names(old self)
   claim @has_same_nodes(old self)
   claim every region: Region {
     every subject: Subject {

@@ -4,7 +4,7 @@ pub module
 
 import ./blocks { Blocks }
 import ./checker { Checker }
-import ./counting { everywhere }
+import ./counting { Subject, everywhere, weight }
 import ./findings
 import ./free_map
 import ./inodes { Directory, File, Inode, Inodes, Place, Removal }
@@ -48,8 +48,40 @@ pub type Volume {
   // tables equal a plain count of the records that it has covered.
   claim if @checker.is_scanning { @checker.scan.is_exact(@inodes, @checker.spare) }
   claim @checker.fits(@inodes, @tables)
+  // Only a fault makes right tables wrong, or a healthy volume unhealthy.
+  claim every method except [damage] {
+    if (old self).has_right_tables() { @has_right_tables() }
+  }
+  claim every pub method except [damage] {
+    if (old self).is_healthy() { @is_healthy() }
+  }
+
+// The live tables equal a plain count of all the names and runs.
+pub spec fn Volume.has_right_tables(self) -> Bool { @tables.match_records(@inodes, everywhere()) }
+
+pub spec fn Volume.is_healthy(self) -> Bool {
+  @has_right_tables() and counting.is_unharmed(@inodes)
+}
+
+spec fn Volume.count(self, subject: Subject) -> Int {
+  counting.count(@inodes, everywhere(), subject)
+}
+
+spec fn Volume.has_only_lost_blocks(self, before: Volume) -> Bool {
+  @inodes.has_same_nodes(before.inodes)
+    and @inodes.has_same_names(before.inodes)
+    and every subject: Subject {
+      if subject is :block(_) {
+        @count(subject) <= before.count(subject)
+      } else {
+        @count(subject) == before.count(subject)
+      }
+    }
+}
 
 pub fn Volume.new(geometry: Geometry) -> Volume {
+  claim result.is_healthy()
+
   var live = Tables.new(geometry.inode_count, geometry.block_count)
   live.add(:name(root.index))
   Volume {
@@ -116,7 +148,8 @@ pub fn Volume.link(edit self, directory: Node, name: Str, file: Node) fails Refu
 
 // Removes a name of a file or an empty directory. A file is freed when its link count reaches 0.
 pub fn Volume.remove(edit self, directory: Node, name: Str) fails Refusal {
-  // No other node is freed.
+  // No other name is touched, and no other node is freed.
+  claim @inodes.has_same_names_but(old @inodes, directory.index, name)
   claim every other: Node {
     if (old self).exists(other) and not @exists(other) {
       (old self).entry(directory, name) == other
@@ -147,8 +180,11 @@ pub fn Volume.rename(edit self, from: Node, name: Str, to: Node, new_name: Str) 
     @remove(to, new_name)
   }
 
+  prove @inodes.named(from.index, name) == node
+  spec before_move = self
   @remove_entry(from, name)
   @add_entry(to, new_name, node)
+  prove every subject: Subject { @count(subject) == before_move.count(subject) }
   if is_directory { @inodes.set_parent(node.index, to) }
 }
 
@@ -156,7 +192,15 @@ pub fn Volume.append(edit self, file: Node, bytes: [u8]) fails Refusal {
   size = @size(file)
   needed = @blocks.needed_for(size + bytes.size) - @blocks.needed_for(size)
   runs = @tables.free_map.find_space(needed, @search_from) else fail Refusal.no_space
-  for run in runs {
+  for done, run in runs {
+    invariant @inodes.has_same_nodes(old @inodes)
+    invariant if (old self).has_right_tables() { @has_right_tables() }
+    invariant every subject: Subject {
+      @count(subject)
+        == (old self).count(subject)
+          + if subject is :block(block) { runs[..done].count(added => added.has(block)) } else { 0 }
+    }
+
     @add_run(file, run)
     @search_from = run.word()
   }
@@ -169,7 +213,13 @@ pub fn Volume.append(edit self, file: Node, bytes: [u8]) fails Refusal {
 pub fn Volume.truncate(edit self, file: Node, size: Size) fails Refusal {
   if size > @size(file) { fail Refusal.past_end }
   var excess = @blocks.needed_for(@size(file)) - @blocks.needed_for(size)
-  while excess > 0 { excess -= @remove_run(file, excess).count }
+  while excess > 0 {
+    invariant @has_only_lost_blocks(old self)
+    invariant if (old self).has_right_tables() { @has_right_tables() }
+
+    excess -= @remove_run(file, excess).count
+  }
+
   @inodes.set_size(file.index, size)
 }
 
@@ -201,7 +251,7 @@ pub fn Volume.step(edit self, budget: Budget) -> Progress {
   claim identical(@tables, if swaps { old @checker.spare } else { old @tables })
 
   // The tables that go in are right.
-  claim if swaps { @tables.match_records(@inodes, everywhere()) }
+  claim if swaps { @has_right_tables() }
 
   // Nothing is installed while any place at all is left to scan.
   claim every place: Place {
@@ -243,6 +293,9 @@ fn Volume.add_entry(edit self, directory: Node, name: Str, node: Node) {
   proved require node.index != 0 and @inodes.has(node)
 
   claim @inodes.has_same_nodes(old @inodes)
+  claim every subject: Subject {
+    @count(subject) == (old self).count(subject) + weight(:name(node.index), subject)
+  }
 
   @checker.before_growth(@inodes, directory.index)
   place = @inodes.add_entry(directory.index, name, node)
@@ -251,6 +304,12 @@ fn Volume.add_entry(edit self, directory: Node, name: Str, node: Node) {
 
 fn Volume.remove_entry(edit self, directory: Node, name: Str) {
   claim @inodes.has_same_nodes(old @inodes)
+  claim @inodes.has_same_names_but(old @inodes, directory.index, name)
+  claim if (old @inodes).named(directory.index, name) is some(node) {
+    every subject: Subject {
+      @count(subject) == (old self).count(subject) - weight((old @inodes).name_of(node), subject)
+    }
+  }
 
   Removal { gap, removed, last, moved } = @inodes.remove_entry(directory.index, name)
   @checker.apply(@inodes, edit @tables, :removed(gap, removed))
@@ -264,6 +323,9 @@ fn Volume.remove_entry(edit self, directory: Node, name: Str) {
 
 fn Volume.add_run(edit self, file: Node, run: Run) {
   claim @inodes.has_same_nodes(old @inodes)
+  claim every subject: Subject {
+    @count(subject) == (old self).count(subject) + weight(:run(run), subject)
+  }
 
   @checker.before_growth(@inodes, file.index)
   place = @inodes.push_run(file.index, run)
@@ -272,7 +334,7 @@ fn Volume.add_run(edit self, file: Node, run: Run) {
 
 // Lets go of at most `limit` blocks from the end of a file, and returns them.
 fn Volume.remove_run(edit self, file: Node, limit: Size) -> Run {
-  claim @inodes.has_same_nodes(old @inodes)
+  claim @has_only_lost_blocks(old self)
 
   (place, run) = @inodes.pop_run(file.index, limit)
   @checker.apply(@inodes, edit @tables, :removed(place, :run(run)))
@@ -287,7 +349,19 @@ fn Volume.free(edit self, node: Node) {
     other == node.index or @inodes.has_same_node(old @inodes, other)
   }
 
-  while @inodes.slot_count(node.index) > 0 { _ = @remove_run(node, free_map.word_bits) }
+  claim @inodes.is_vacant(node.index) and @inodes.has_same_names(old @inodes)
+  claim every subject: Subject {
+    expected = counting.count_once_freed(old @inodes, node.index, everywhere(), subject)
+    if subject is :block(_) { @count(subject) <= expected } else { @count(subject) == expected }
+  }
+
+  while @inodes.slot_count(node.index) > 0 {
+    invariant @has_only_lost_blocks(old self)
+    invariant if (old self).has_right_tables() { @has_right_tables() }
+
+    _ = @remove_run(node, free_map.word_bits)
+  }
+
   @checker.apply(@inodes, edit @tables, :freed(node.index))
   @inodes.free(node)
 }
