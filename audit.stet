@@ -4,10 +4,14 @@
 // been compared changes, it's compared out of turn. Every record is thus compared once, as it stood
 // at the swap. Comparing a retired record also clears it, ready to be the next check's shadow.
 
+part proofs/audit
+
+import ./counting { everywhere }
 import ./findings { Finding, Mismatch }
 import ./free_map { Run, word_bits }
 import ./inodes { Inodes }
 import ./tables { Change, Tables }
+import ./truth { Snapshot }
 
 // Tracks which of a table's records have yet to be compared. Their turns go from last to first.
 type Turns { left: Size = 0, went_early: List<Bool> }
@@ -30,46 +34,41 @@ fn Turns.go_early(edit self, index: Size) -> Bool {
   index < @left and not replace(edit @went_early[index], true)
 }
 
-pub type Audit { links: Turns, words: Turns, found: List<Finding> = [] }
+pub type Audit {
+  links: Turns,
+  words: Turns,
+  pub readonly found: List<Finding> = [],
 
-// Every retired record is empty, except those that are waiting to be compared.
-pub spec fn Audit.has_cleared(self, retired: Tables) -> Bool {
-  map = retired.free_map
-  map.free_count == map.block_count
-    and (every inode: Size { @links.is_waiting(inode) or retired.link_count(inode) == 0 })
-    and (every word, bits in map.used { @words.is_waiting(word) or bits == 0 })
-    and (every block: Size {
-      @words.is_waiting(block / word_bits) or map.extra(block) == 0
-    })
+  // The volume just before the latest swap. It means nothing before the first.
+  pub readonly at_swap: ProofOnly<Snapshot>,
 }
+  claim every finding in @found { @at_swap.bears_out(finding) }
 
-pub spec fn only_clears(before: Tables, after: Tables) -> Bool {
-  after.free_map.block_count == before.free_map.block_count and every inode: Size {
-    if before.link_count(inode) == 0 { after.link_count(inode) == 0 }
+pub fn Audit.new(volume: Inodes, empty: Tables) -> Audit {
+  Audit {
+    links: Turns.new(empty.links.size),
+    words: Turns.new(empty.free_map.used.size),
+    at_swap: proof_only(Snapshot { volume, tables: empty }),
   }
-}
-
-pub proof fn ends_empty(audit: Audit, retired: Tables) {
-  claim if audit.has_cleared(retired) and not audit.is_running() { retired.are_empty() }
-}
-
-pub fn Audit.new(empty: Tables) -> Audit {
-  Audit { links: Turns.new(empty.links.size), words: Turns.new(empty.free_map.used.size) }
 }
 
 pub fn Audit.is_running(self) -> Bool { @links.left > 0 or @words.left > 0 }
 
 // Call this as the tables are swapped.
 pub fn Audit.start(edit self, volume: Inodes, live: Tables, edit retired: Tables, dead_names: Int) {
-  require not @is_running()
+  proved require not @is_running() and @found.is_empty()
+  proved require live.match_records(volume, everywhere())
+    and dead_names == counting.count(volume, everywhere(), :dead_names)
+  proved require live.skip_vacant(volume) and retired.skip_vacant(volume)
+  proved require retired.free_map.block_count == live.free_map.block_count
 
-  claim if (old retired).skip_vacant(volume)
-      and retired.free_map.block_count == live.free_map.block_count {
-    @has_cleared(retired)
-  }
-
+  claim identical(@at_swap, Snapshot { volume, tables: old retired })
+  claim @is_running() and @is_in_time(volume, live, retired)
+  claim @has_cleared(retired)
   claim only_clears(old retired, retired)
 
+  @at_swap = proof_only(Snapshot { volume, tables: retired })
+  proof truth.total_is_right(@at_swap, live)
   @links.left = volume.all.size
   @words.left = live.free_map.used.size
   total = Mismatch { recorded: retired.free_map.free_count, actual: live.free_map.free_count }
@@ -86,6 +85,10 @@ pub fn Audit.advance(
   edit retired: Tables,
   budget: Size,
 ) -> Size {
+  proved require @is_in_time(volume, live, retired)
+
+  claim @is_in_time(volume, live, retired)
+  claim (old self).is_running() or @found == old @found
   claim result == min(budget, old @words.left + old @links.left)
   claim Audit.compare_word.calls.size + Audit.compare_link.calls.size <= result
   claim @words.left + @links.left == old @words.left + old @links.left - result
@@ -94,6 +97,7 @@ pub fn Audit.advance(
 
   words = min(budget, @words.left)
   for _ in 0..words {
+    invariant @is_in_time(volume, live, retired)
     invariant if (old self).has_cleared(old retired) { @has_cleared(retired) }
     invariant only_clears(old retired, retired)
 
@@ -102,6 +106,7 @@ pub fn Audit.advance(
 
   links = min(budget - words, @links.left)
   for _ in 0..links {
+    invariant @is_in_time(volume, live, retired)
     invariant if (old self).has_cleared(old retired) { @has_cleared(retired) }
     invariant only_clears(old retired, retired)
 
@@ -116,7 +121,9 @@ pub fn Audit.take_findings(edit self) -> List<Finding> { replace(edit @found, []
 // The hook, which has to hear of a change before the live tables do.
 pub fn Audit.before(edit self, volume: Inodes, live: Tables, edit retired: Tables, change: Change) {
   proved require if change is :allocated(inode) { retired.link_count(inode) == 0 }
+  proved require @is_in_time_for(change, volume, live, retired)
 
+  claim @is_in_time(volume, live, retired) and not @awaits(change)
   claim if (old self).has_cleared(old retired) { @has_cleared(retired) }
   claim only_clears(old retired, retired)
 
@@ -140,6 +147,9 @@ pub fn Audit.before_link(
   edit retired: Tables,
   inode: Size,
 ) {
+  proved require @is_in_time(volume, live, retired)
+
+  claim @is_in_time(volume, live, retired) and not @links.is_waiting(inode)
   claim if (old self).has_cleared(old retired) { @has_cleared(retired) }
   claim only_clears(old retired, retired)
 
@@ -147,6 +157,9 @@ pub fn Audit.before_link(
 }
 
 pub fn Audit.before_word(edit self, live: Tables, edit retired: Tables, word: Size) {
+  proved require @words_are_in_time(live, retired)
+
+  claim @words_are_in_time(live, retired) and not @words.is_waiting(word)
   claim if (old self).has_cleared(old retired) { @has_cleared(retired) }
   claim only_clears(old retired, retired)
 
@@ -154,6 +167,8 @@ pub fn Audit.before_word(edit self, live: Tables, edit retired: Tables, word: Si
 }
 
 fn Audit.compare_link(edit self, volume: Inodes, live: Tables, edit retired: Tables, inode: Size) {
+  proved require link_is_as_at(@at_swap, volume, live, retired, inode)
+
   count = Mismatch { recorded: replace(edit retired.links[inode], 0), actual: live.links[inode] }
   if count.recorded != count.actual { @found.push(:link_count(volume.node_at(inode), count)) }
   if count.actual == 0 and volume.all[inode] is not :vacant {
@@ -162,6 +177,12 @@ fn Audit.compare_link(edit self, volume: Inodes, live: Tables, edit retired: Tab
 }
 
 fn Audit.compare_word(edit self, live: Tables, edit retired: Tables, word: Size) {
+  proved require every block: Size {
+    if block / word_bits == word { block_is_as_at(@at_swap, live, retired, block) }
+  }
+
+  claim identical(self, Audit { ..old self, found: @found })
+
   recorded = retired.free_map.take_word(word)
   actual = live.free_map.used[word]
   @report_runs(word, actual & ~recorded, run => :marked_free(run))
@@ -170,8 +191,17 @@ fn Audit.compare_word(edit self, live: Tables, edit retired: Tables, word: Size)
 }
 
 fn Audit.report_runs(edit self, word: Size, bits: u64, finding: fn(Run) -> Finding) {
+  proved require every run: Run {
+    if run.word() == word and (run.mask() & ~bits) == 0 { @at_swap.bears_out(finding(run)) }
+  }
+
+  claim identical(self, Audit { ..old self, found: @found })
+
   var left = bits
   while left != 0 {
+    invariant (left & ~bits) == 0
+    invariant every made in @found { @at_swap.bears_out(made) }
+
     run = free_map.lowest_run(word, left)
     @found.push(finding(run))
     left &= ~run.mask()

@@ -1,6 +1,7 @@
 // Takes a check through its phases: it scans, swaps the corrected tables in, and then reports.
 
 import ./audit { Audit }
+import ./counting { everywhere }
 import ./findings { Finding }
 import ./free_map { BlockCount }
 import ./inodes { Inodes }
@@ -22,8 +23,9 @@ pub type Checker {
   pub readonly spare: Tables,
   pub readonly is_scanning: Bool = false,
   pub readonly scan: Scan,
-  audit: Audit,
+  pub readonly audit: Audit,
 }
+  claim @audit.is_running() or @audit.found.is_empty()
   claim if @is_scanning {
     not @audit.is_running()
   } else {
@@ -37,9 +39,9 @@ pub spec fn Checker.fits(self, volume: Inodes, live: Tables) -> Bool {
     and (@is_scanning or @spare.skip_vacant(volume))
 }
 
-pub fn Checker.new(inode_count: Size, block_count: BlockCount) -> Checker {
+pub fn Checker.new(volume: Inodes, inode_count: Size, block_count: BlockCount) -> Checker {
   spare = Tables.new(inode_count, block_count)
-  Checker { scan: Scan.new(inode_count), audit: Audit.new(spare), spare }
+  Checker { scan: Scan.new(inode_count), audit: Audit.new(volume, spare), spare }
 }
 
 pub fn Checker.phase(self) -> Phase {
@@ -57,12 +59,14 @@ pub fn Checker.start(edit self, volume: Inodes) {
 }
 
 pub fn Checker.step(edit self, volume: Inodes, edit live: Tables, budget: Budget) -> Progress {
-  proved require @fits(volume, live)
+  proved require @fits(volume, live) and @audit.is_in_time(volume, live, @spare)
+  proved require if @is_scanning { @scan.is_exact(volume, @spare) }
 
   var reads = 0
   if @is_scanning {
     if @scan.is_complete() {
       // Any name or run could bear on any record, so nothing goes in until all are covered.
+      proof scan.ends_right(@scan, volume, @spare)
       swap(edit live, edit @spare)
       @audit.start(volume, live, edit @spare, @scan.dead_names)
       @is_scanning = false
@@ -83,6 +87,11 @@ pub fn Checker.apply(edit self, volume: Inodes, edit live: Tables, change: Chang
     @spare.link_count(inode) == 0
   }
 
+  proved require @audit.is_in_time_for(change, volume, live, @spare)
+
+  claim @audit.is_in_time(volume, live, @spare) and not @audit.awaits(change)
+  claim live.follow(old live, change, everywhere()) and @phase() == (old self).phase()
+
   if @is_scanning {
     @scan.pass_on(edit @spare, change)
   } else if @audit.is_running() {
@@ -100,9 +109,13 @@ pub fn Checker.before_growth(edit self, volume: Inodes, inode: Size) {
 // The next two keep a fault that comes after the swap out of this check's report, which would
 // otherwise give the damaged record as the actual one.
 pub fn Checker.before_link_fault(edit self, volume: Inodes, live: Tables, inode: Size) {
+  proved require @audit.is_in_time(volume, live, @spare)
+
   @audit.before_link(volume, live, edit @spare, inode)
 }
 
 pub fn Checker.before_block_fault(edit self, live: Tables, block: Size) {
+  proved require @audit.words_are_in_time(live, @spare)
+
   @audit.before_word(live, edit @spare, block / free_map.word_bits)
 }

@@ -66,6 +66,13 @@ pub spec fn FreeMap.owners(self, block: Int) -> Int { Int(@marks(block)) + @extr
 
 pub spec fn FreeMap.is_free(self, block: Int) -> Bool { block < @block_count and not @marks(block) }
 
+pub spec fn FreeMap.differs_only_in(self, before: FreeMap, word: Int) -> Bool {
+  every block: Size {
+    block / word_bits == word
+      or (@marks(block) == before.marks(block) and @extra(block) == before.extra(block))
+  }
+}
+
 // The bits, the extra owners and the total agree with each other, as they do until there's a fault.
 pub spec fn FreeMap.is_consistent(self) -> Bool {
   @free_count == @block_count - @used.sum(bits => bits.count_ones())
@@ -119,6 +126,7 @@ pub fn FreeMap.shared_in(self, word: Size) -> u64 {
 
 // Gives each of a run's blocks one more owner.
 pub fn FreeMap.add(edit self, run: Run) {
+  claim @differs_only_in(old self, run.word())
   claim if (old self).is_consistent() { @is_consistent() }
   claim every block: Size {
     @owners(block) == (old self).owners(block) + Int(run.has(block))
@@ -133,6 +141,7 @@ pub fn FreeMap.add(edit self, run: Run) {
 
 // Takes one owner from each of a run's blocks, and frees those that have no other.
 pub fn FreeMap.remove(edit self, run: Run) {
+  claim @differs_only_in(old self, run.word())
   claim if (old self).is_consistent() { @is_consistent() }
   claim if (old self).is_consistent() {
     every block: Size {

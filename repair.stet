@@ -8,8 +8,8 @@ import ./counting { Subject, everywhere, weight }
 import ./findings
 import ./free_map
 import ./inodes { Directory, File, Inode, Inodes, Place, Removal }
-import ./scan
 import ./tables { Tables }
+import ./truth { Snapshot }
 
 pub type BlockCount = free_map.BlockCount
 pub type Budget = checker.Budget
@@ -48,6 +48,12 @@ pub type Volume {
   // tables equal a plain count of the records that it has covered.
   claim if @checker.is_scanning { @checker.scan.is_exact(@inodes, @checker.spare) }
   claim @checker.fits(@inodes, @tables)
+  claim @checker.audit.is_in_time(@inodes, @tables, @checker.spare)
+  claim every method except [step] { identical(@at_swap(), (old self).at_swap()) }
+  claim every method except [step, start_check] { @phase() == (old self).phase() }
+  claim every pub method except [step] {
+    if fails { identical(self, old self) }
+  }
   // Only a fault makes right tables wrong, or a healthy volume unhealthy.
   claim every method except [damage] {
     if (old self).has_right_tables() { @has_right_tables() }
@@ -59,9 +65,14 @@ pub type Volume {
 // The live tables equal a plain count of all the names and runs.
 pub spec fn Volume.has_right_tables(self) -> Bool { @tables.match_records(@inodes, everywhere()) }
 
+// Nothing is wrong, and no report of something that was is still being made.
 pub spec fn Volume.is_healthy(self) -> Bool {
-  @has_right_tables() and counting.is_unharmed(@inodes)
+  @snapshot().is_healthy() and (@phase() is not :reporting or @at_swap().is_healthy())
 }
+
+spec fn Volume.snapshot(self) -> Snapshot { Snapshot { volume: @inodes, tables: @tables } }
+
+spec fn Volume.at_swap(self) -> Snapshot { @checker.audit.at_swap }
 
 spec fn Volume.count(self, subject: Subject) -> Int {
   counting.count(@inodes, everywhere(), subject)
@@ -84,11 +95,12 @@ pub fn Volume.new(geometry: Geometry) -> Volume {
 
   var live = Tables.new(geometry.inode_count, geometry.block_count)
   live.add(:name(root.index))
+  records = Inodes.new(geometry.inode_count)
   Volume {
-    inodes: Inodes.new(geometry.inode_count),
     blocks: Blocks.new(geometry.block_count, geometry.block_size),
     tables: live,
-    checker: Checker.new(geometry.inode_count, geometry.block_count),
+    checker: Checker.new(records, geometry.inode_count, geometry.block_count),
+    inodes: records,
   }
 }
 
@@ -131,6 +143,8 @@ pub fn Volume.create_directory(edit self, parent: Node, name: Str) -> Node fails
 
 fn Volume.create(edit self, directory: Node, name: Str, take inode: Inode) -> Node {
   proved require inode is not :vacant and inodes.slots_in(inode) == 0
+
+  claim if (old self).is_healthy() { @is_healthy() }
 
   @require_unused(directory, name)
   node = @inodes.allocate(inode)
@@ -253,13 +267,23 @@ pub fn Volume.step(edit self, budget: Budget) -> Progress {
   // The tables that go in are right.
   claim if swaps { @has_right_tables() }
 
+  // Each finding is true of the volume as it was just before the swap.
+  claim identical(@at_swap(), if swaps { (old self).snapshot() } else { (old self).at_swap() })
+  claim every finding in result.findings { @at_swap().bears_out(finding) }
+
+  // A healthy volume never draws a complaint.
+  claim if (old self).is_healthy() { result.findings.is_empty() } by {
+    if result.findings.first() is some(finding) {
+      truth.health_bears_out_nothing(@at_swap(), finding)
+    }
+  }
+
   // Nothing is installed while any place at all is left to scan.
   claim every place: Place {
     identical(@tables, old @tables)
       or (old @checker.is_scanning and (old @checker.scan).covers(place))
   }
 
-  proof if swaps { scan.ends_right(@checker.scan, @inodes, @checker.spare) }
   @checker.step(@inodes, edit @tables, budget)
 }
 

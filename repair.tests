@@ -138,7 +138,8 @@ test "an append is refused whole if either the total or the bits are short" {
   volume.damage(each(Damage.free_blocks(7), :flip_block(3)))
   before = volume
   expect volume.append(file, "x".repeat(32)) fails :no_space
-  expect volume == before
+  expect volume.inodes == before.inodes and volume.blocks == before.blocks
+  expect volume.tables == before.tables and volume.search_from == before.search_from
 }
 
 fn finish_check(edit volume: Volume) -> List<Text> {

@@ -1,0 +1,85 @@
+// What's really wrong with a volume, for claims to compare a report with. None of this is built.
+
+import ./counting { count, everywhere }
+import ./findings { Finding }
+import ./free_map { word_bits }
+import ./inodes { Inodes, Node }
+import ./tables { Tables }
+
+// A volume's primary records and its live tables, at one moment.
+pub spec data Snapshot { volume: Inodes, tables: Tables }
+
+pub spec fn Snapshot.is_healthy(self) -> Bool {
+  @tables.match_records(@volume, everywhere()) and counting.is_unharmed(@volume)
+}
+
+pub spec fn Snapshot.names(self, inode: Size) -> Int { count(@volume, everywhere(), :inode(inode)) }
+
+pub spec fn Snapshot.dead_names(self) -> Int { count(@volume, everywhere(), :dead_names) }
+
+pub spec fn Snapshot.owners(self, block: Int) -> Int {
+  if 0 <= block <= Size.largest() { count(@volume, everywhere(), :block(block)) } else { 0 }
+}
+
+pub spec fn Snapshot.free_blocks(self) -> Int {
+  opaque
+
+  map = @tables.free_map
+  map.block_count - range_list(0, map.used.size * word_bits).count(block => @owners(block) > 0)
+}
+
+spec fn Snapshot.has_node(self, node: Node) -> Bool {
+  not @volume.is_vacant(node.index) and @volume.generation(node.index) == node.generation
+}
+
+// The finding is of something that's wrong, and its numbers are right.
+pub spec fn Snapshot.bears_out(self, finding: Finding) -> Bool {
+  map = @tables.free_map
+  match finding {
+    :link_count(node, links) => @has_node(node)
+      and links.recorded == @tables.link_count(node.index)
+      and links.actual == @names(node.index)
+      and links.recorded != links.actual
+    :free_blocks(total) => total.recorded == map.free_count
+      and total.actual == @free_blocks()
+      and total.recorded != total.actual
+    :marked_free(run) => every block: Size {
+      if run.has(block) { @owners(block) > 0 and not map.marks(block) }
+    }
+    :leaked(run) => every block: Size {
+      if run.has(block) { @owners(block) == 0 and map.marks(block) }
+    }
+    :shared(run) => every block: Size {
+      if run.has(block) { @owners(block) > 1 }
+    }
+    :orphan(node) => @has_node(node) and @names(node.index) == 0
+    :dead_names(names) => names == @dead_names() and names > 0
+  }
+}
+
+pub proof fn health_bears_out_nothing(snapshot: Snapshot, finding: Finding) {
+  claim if snapshot.is_healthy() { not snapshot.bears_out(finding) }
+
+  if snapshot.is_healthy() {
+    total_is_right(snapshot, snapshot.tables)
+    if finding is :marked_free(run) | :leaked(run) | :shared(run) {
+      prove run.has(Int(run.first))
+        and snapshot.owners(Int(run.first)) == Int(snapshot.tables.free_map.marks(Int(run.first)))
+    }
+  }
+}
+
+pub proof fn total_is_right(snapshot: Snapshot, right: Tables) {
+  require right.match_records(snapshot.volume, everywhere())
+  require right.free_map.block_count == snapshot.tables.free_map.block_count
+
+  claim right.free_map.free_count == snapshot.free_blocks()
+
+  free_map.total_counts_blocks(right.free_map)
+  count_same(
+    range_list(0, right.free_map.used.size * word_bits),
+    block => right.free_map.owners(block) > 0,
+    block => snapshot.owners(block) > 0,
+  )
+  unfold snapshot.free_blocks()
+}
