@@ -11,7 +11,7 @@ import ./findings { Finding, Mismatch }
 import ./free_map { Run, word_bits }
 import ./inodes { Inodes }
 import ./tables { Change, Tables }
-import ./truth { Snapshot }
+import ./truth { Fault, Snapshot }
 
 // Tracks which of a table's records have yet to be compared. Their turns go from last to first.
 type Turns { left: Size = 0, went_early: List<Bool> }
@@ -64,6 +64,7 @@ pub fn Audit.start(edit self, volume: Inodes, live: Tables, edit retired: Tables
 
   claim identical(@at_swap, Snapshot { volume, tables: old retired })
   claim @is_running() and @is_in_time(volume, live, retired)
+  claim every fault: Fault { @owes(fault) == @at_swap.has(fault) }
   claim @has_cleared(retired)
   claim only_clears(old retired, retired)
 
@@ -92,12 +93,14 @@ pub fn Audit.advance(
   claim result == min(budget, old @words.left + old @links.left)
   claim Audit.compare_word.calls.size + Audit.compare_link.calls.size <= result
   claim @words.left + @links.left == old @words.left + old @links.left - result
+  claim @forgets_nothing(old self)
   claim if (old self).has_cleared(old retired) { @has_cleared(retired) }
   claim only_clears(old retired, retired)
 
   words = min(budget, @words.left)
   for _ in 0..words {
     invariant @is_in_time(volume, live, retired)
+    invariant @forgets_nothing(old self)
     invariant if (old self).has_cleared(old retired) { @has_cleared(retired) }
     invariant only_clears(old retired, retired)
 
@@ -107,6 +110,7 @@ pub fn Audit.advance(
   links = min(budget - words, @links.left)
   for _ in 0..links {
     invariant @is_in_time(volume, live, retired)
+    invariant @forgets_nothing(old self)
     invariant if (old self).has_cleared(old retired) { @has_cleared(retired) }
     invariant only_clears(old retired, retired)
 
@@ -124,6 +128,7 @@ pub fn Audit.before(edit self, volume: Inodes, live: Tables, edit retired: Table
   proved require @is_in_time_for(change, volume, live, retired)
 
   claim @is_in_time(volume, live, retired) and not @awaits(change)
+  claim @forgets_nothing(old self)
   claim if (old self).has_cleared(old retired) { @has_cleared(retired) }
   claim only_clears(old retired, retired)
 
@@ -150,6 +155,7 @@ pub fn Audit.before_link(
   proved require @is_in_time(volume, live, retired)
 
   claim @is_in_time(volume, live, retired) and not @links.is_waiting(inode)
+  claim @forgets_nothing(old self)
   claim if (old self).has_cleared(old retired) { @has_cleared(retired) }
   claim only_clears(old retired, retired)
 
@@ -160,6 +166,7 @@ pub fn Audit.before_word(edit self, live: Tables, edit retired: Tables, word: Si
   proved require @words_are_in_time(live, retired)
 
   claim @words_are_in_time(live, retired) and not @words.is_waiting(word)
+  claim @forgets_nothing(old self)
   claim if (old self).has_cleared(old retired) { @has_cleared(retired) }
   claim only_clears(old retired, retired)
 
@@ -168,6 +175,12 @@ pub fn Audit.before_word(edit self, live: Tables, edit retired: Tables, word: Si
 
 fn Audit.compare_link(edit self, volume: Inodes, live: Tables, edit retired: Tables, inode: Size) {
   proved require link_is_as_at(@at_swap, volume, live, retired, inode)
+
+  claim identical(self, Audit { ..old self, found: @found })
+  claim every fault: Fault {
+    is_here = fault == :link_count(inode) or fault == :orphan(inode)
+    if fault.is_in(old @found) or (is_here and @at_swap.has(fault)) { fault.is_in(@found) }
+  }
 
   count = Mismatch { recorded: replace(edit retired.links[inode], 0), actual: live.links[inode] }
   if count.recorded != count.actual { @found.push(:link_count(volume.node_at(inode), count)) }
@@ -182,6 +195,11 @@ fn Audit.compare_word(edit self, live: Tables, edit retired: Tables, word: Size)
   }
 
   claim identical(self, Audit { ..old self, found: @found })
+  claim every fault: Fault {
+    is_here =
+      fault is :marked_free(block) | :leaked(block) | :shared(block) and block / word_bits == word
+    if fault.is_in(old @found) or (is_here and @at_swap.has(fault)) { fault.is_in(@found) }
+  }
 
   recorded = retired.free_map.take_word(word)
   actual = live.free_map.used[word]
@@ -196,10 +214,22 @@ fn Audit.report_runs(edit self, word: Size, bits: u64, finding: fn(Run) -> Findi
   }
 
   claim identical(self, Audit { ..old self, found: @found })
+  claim (old @found).is_prefix_of(@found)
+  claim every block: Size {
+    if block / word_bits == word and has_bit(bits, block % word_bits) {
+      any run: Run { run.has(block) and @found.has(finding(run)) }
+    }
+  }
 
   var left = bits
   while left != 0 {
-    invariant (left & ~bits) == 0
+    invariant (left & ~bits) == 0 and (old @found).is_prefix_of(@found)
+    invariant every block: Size {
+      if block / word_bits == word and has_bit(bits & ~left, block % word_bits) {
+        any run: Run { run.has(block) and @found.has(finding(run)) }
+      }
+    }
+
     invariant every made in @found { @at_swap.bears_out(made) }
 
     run = free_map.lowest_run(word, left)

@@ -90,6 +90,7 @@ pub fn Checker.apply(edit self, volume: Inodes, edit live: Tables, change: Chang
   proved require @audit.is_in_time_for(change, volume, live, @spare)
 
   claim @audit.is_in_time(volume, live, @spare) and not @audit.awaits(change)
+  claim @audit.forgets_nothing(old @audit)
   claim live.follow(old live, change, everywhere()) and @phase() == (old self).phase()
 
   if @is_scanning {

@@ -9,7 +9,7 @@ import ./findings
 import ./free_map
 import ./inodes { Directory, File, Inode, Inodes, Place, Removal }
 import ./tables { Tables }
-import ./truth { Snapshot }
+import ./truth { Fault, Snapshot }
 
 pub type BlockCount = free_map.BlockCount
 pub type Budget = checker.Budget
@@ -50,6 +50,7 @@ pub type Volume {
   claim @checker.fits(@inodes, @tables)
   claim @checker.audit.is_in_time(@inodes, @tables, @checker.spare)
   claim every method except [step] { identical(@at_swap(), (old self).at_swap()) }
+  claim every method except [step] { @checker.audit.forgets_nothing(old @checker.audit) }
   claim every method except [step, start_check] { @phase() == (old self).phase() }
   claim every pub method except [step] {
     if fails { identical(self, old self) }
@@ -208,6 +209,7 @@ pub fn Volume.append(edit self, file: Node, bytes: [u8]) fails Refusal {
   runs = @tables.free_map.find_space(needed, @search_from) else fail Refusal.no_space
   for done, run in runs {
     invariant @inodes.has_same_nodes(old @inodes)
+    invariant @checker.audit.forgets_nothing(old @checker.audit)
     invariant if (old self).has_right_tables() { @has_right_tables() }
     invariant every subject: Subject {
       @count(subject)
@@ -229,6 +231,7 @@ pub fn Volume.truncate(edit self, file: Node, size: Size) fails Refusal {
   var excess = @blocks.needed_for(@size(file)) - @blocks.needed_for(size)
   while excess > 0 {
     invariant @has_only_lost_blocks(old self)
+    invariant @checker.audit.forgets_nothing(old @checker.audit)
     invariant if (old self).has_right_tables() { @has_right_tables() }
 
     excess -= @remove_run(file, excess).count
@@ -270,6 +273,14 @@ pub fn Volume.step(edit self, budget: Budget) -> Progress {
   // Each finding is true of the volume as it was just before the swap.
   claim identical(@at_swap(), if swaps { (old self).snapshot() } else { (old self).at_swap() })
   claim every finding in result.findings { @at_swap().bears_out(finding) }
+
+  // All that was wrong is owed from the swap until a step reports it, and the check can't end
+  // first.
+  claim every fault: Fault {
+    if (swaps and @at_swap().has(fault)) or (old @checker.audit).owes(fault) {
+      fault.is_in(result.findings) or (@checker.audit.owes(fault) and @phase() is :reporting)
+    }
+  }
 
   // A healthy volume never draws a complaint.
   claim if (old self).is_healthy() { result.findings.is_empty() } by {
@@ -381,6 +392,7 @@ fn Volume.free(edit self, node: Node) {
 
   while @inodes.slot_count(node.index) > 0 {
     invariant @has_only_lost_blocks(old self)
+    invariant @checker.audit.forgets_nothing(old @checker.audit)
     invariant if (old self).has_right_tables() { @has_right_tables() }
 
     _ = @remove_run(node, free_map.word_bits)

@@ -57,6 +57,45 @@ pub spec fn Snapshot.bears_out(self, finding: Finding) -> Bool {
   }
 }
 
+// One thing that a report may have to mention, by its inode or its block.
+pub type Fault =
+  | link_count(Size)
+  | orphan(Size)
+  | free_blocks
+  | dead_names
+  | marked_free(Size)
+  | leaked(Size)
+  | shared(Size)
+
+pub spec fn Snapshot.has(self, fault: Fault) -> Bool {
+  map = @tables.free_map
+  match fault {
+    :link_count(inode) => @tables.link_count(inode) != @names(inode)
+    :orphan(inode) => not @volume.is_vacant(inode) and @names(inode) == 0
+    :free_blocks => map.free_count != @free_blocks()
+    :dead_names => @dead_names() > 0
+    :marked_free(block) => @owners(block) > 0 and not map.marks(block)
+    :leaked(block) => @owners(block) == 0 and map.marks(block)
+    :shared(block) => @owners(block) > 1
+  }
+}
+
+pub spec fn Fault.is_in(self, findings: [Finding]) -> Bool {
+  any finding in findings { @is_told_by(finding) }
+}
+
+spec fn Fault.is_told_by(self, finding: Finding) -> Bool {
+  match finding {
+    :link_count(node, _) => self == :link_count(node.index)
+    :orphan(node) => self == :orphan(node.index)
+    :free_blocks(_) => self is :free_blocks
+    :dead_names(_) => self is :dead_names
+    :marked_free(run) => self is :marked_free(block) and run.has(block)
+    :leaked(run) => self is :leaked(block) and run.has(block)
+    :shared(run) => self is :shared(block) and run.has(block)
+  }
+}
+
 pub proof fn health_bears_out_nothing(snapshot: Snapshot, finding: Finding) {
   claim if snapshot.is_healthy() { not snapshot.bears_out(finding) }
 

@@ -47,9 +47,12 @@ pub spec fn Audit.is_in_time_for(
   retired: Tables,
 ) -> Bool {
   @words_are_in_time(live, retired) and every inode: Size {
-    if @links.is_waiting(inode) and change != :allocated(inode) {
-      link_is_as_at(@at_swap, volume, live, retired, inode)
-    }
+    not @links.is_waiting(inode)
+      or if change == :allocated(inode) {
+        not @at_swap.has(:link_count(inode)) and not @at_swap.has(:orphan(inode))
+      } else {
+        link_is_as_at(@at_swap, volume, live, retired, inode)
+      }
   }
 }
 
@@ -82,4 +85,20 @@ pub spec fn only_clears(before: Tables, after: Tables) -> Bool {
 
 pub proof fn ends_empty(audit: Audit, retired: Tables) {
   claim if audit.has_cleared(retired) and not audit.is_running() { retired.are_empty() }
+}
+
+// A fault has been found and not yet handed over, or its record is waiting to be compared.
+pub spec fn Audit.owes(self, fault: Fault) -> Bool {
+  @at_swap.has(fault)
+    and (fault.is_in(@found) or match fault {
+      :link_count(inode) | :orphan(inode) => @links.is_waiting(inode)
+      :marked_free(block) | :leaked(block) | :shared(block) => @words.is_waiting(block / word_bits)
+      :free_blocks | :dead_names => false
+    })
+}
+
+pub spec fn Audit.forgets_nothing(self, before: Audit) -> Bool {
+  every fault: Fault {
+    if before.owes(fault) { @owes(fault) }
+  }
 }
