@@ -54,6 +54,8 @@ pub fn Audit.new(volume: Inodes, empty: Tables) -> Audit {
 
 pub fn Audit.is_running(self) -> Bool { @links.left > 0 or @words.left > 0 }
 
+pub spec fn Audit.reads_left(self) -> Int { @words.left + @links.left }
+
 // Call this as the tables are swapped.
 pub fn Audit.start(edit self, volume: Inodes, live: Tables, edit retired: Tables, dead_names: Int) {
   proved require not @is_running() and @found.is_empty()
@@ -65,6 +67,7 @@ pub fn Audit.start(edit self, volume: Inodes, live: Tables, edit retired: Tables
   claim identical(@at_swap, Snapshot { volume, tables: old retired })
   claim @is_running() and @is_in_time(volume, live, retired)
   claim every fault: Fault { @owes(fault) == @at_swap.has(fault) }
+  claim @reads_left() == live.free_map.used.size + volume.all.size
   claim @has_cleared(retired)
   claim only_clears(old retired, retired)
 
@@ -90,9 +93,9 @@ pub fn Audit.advance(
 
   claim @is_in_time(volume, live, retired)
   claim (old self).is_running() or @found == old @found
-  claim result == min(budget, old @words.left + old @links.left)
+  claim result == min(budget, (old self).reads_left())
   claim Audit.compare_word.calls.size + Audit.compare_link.calls.size <= result
-  claim @words.left + @links.left == old @words.left + old @links.left - result
+  claim @reads_left() == (old self).reads_left() - result
   claim @forgets_nothing(old self)
   claim if (old self).has_cleared(old retired) { @has_cleared(retired) }
   claim only_clears(old retired, retired)

@@ -85,7 +85,7 @@ pub Refusal is Shown {
 }
 
 pub type Inodes {
-  capacity: Size,
+  pub readonly capacity: Size,
 
   // This grows as inodes are first used, and never shrinks.
   pub readonly all: List<Inode>,
@@ -109,6 +109,7 @@ pub type Inodes {
       }
     }
   }
+  claim every method except [add_entry, push_run] { @has_not_grown(old self) }
 
 spec fn entry_in(inode: Inode, slot: Int) -> Node? {
   :directory(directory) = inode else return none
@@ -181,6 +182,14 @@ pub spec fn Inodes.has_same_nodes(self, before: Inodes) -> Bool {
   @all.size == before.all.size and every inode: Size { @has_same_node(before, inode) }
 }
 
+pub spec fn Inodes.has_not_grown(self, before: Inodes) -> Bool {
+  every inode: Size { @slots(inode) <= before.slots(inode) }
+}
+
+pub spec fn Inodes.grew_only_at(self, before: Inodes, grown: Size) -> Bool {
+  every inode: Size { inode == grown or @slots(inode) <= before.slots(inode) }
+}
+
 pub spec fn Inodes.has_same_counts(self, before: Inodes) -> Bool {
   every region: Region {
     every subject: Subject {
@@ -192,7 +201,7 @@ pub spec fn Inodes.has_same_counts(self, before: Inodes) -> Bool {
 pub fn Inodes.new(capacity: Size) -> Inodes {
   require capacity >= 1
 
-  claim result.all.size == 1
+  claim result.all.size == 1 and result.capacity == capacity
   claim every subject: Subject {
     count(result, counting.everywhere(), subject) == Int(subject == :inode(0))
   } by {
@@ -318,6 +327,7 @@ pub fn Inodes.free(edit self, node: Node) {
 pub fn Inodes.add_entry(edit self, inode: Size, name: Str, node: Node) -> Place {
   proved require node.index != 0 and @has(node)
 
+  claim @grew_only_at(old self, inode)
   claim @has_same_nodes(old self)
   claim every region: Region {
     every subject: Subject {
@@ -378,6 +388,7 @@ pub fn Inodes.set_parent(edit self, inode: Size, parent: Node) {
 
 // Adds blocks at the end of a file, and returns where they are.
 pub fn Inodes.push_run(edit self, inode: Size, run: Run) -> Place {
+  claim @grew_only_at(old self, inode)
   claim @has_same_nodes(old self)
   claim every region: Region {
     every subject: Subject {

@@ -8,6 +8,7 @@ import ./counting { Subject, everywhere, weight }
 import ./findings
 import ./free_map
 import ./inodes { Directory, File, Inode, Inodes, Place, Removal }
+import ./scan
 import ./tables { Tables }
 import ./truth { Fault, Snapshot }
 
@@ -49,9 +50,8 @@ pub type Volume {
   claim if @checker.is_scanning { @checker.scan.is_exact(@inodes, @checker.spare) }
   claim @checker.fits(@inodes, @tables)
   claim @checker.audit.is_in_time(@inodes, @tables, @checker.spare)
-  claim every method except [step] { identical(@at_swap(), (old self).at_swap()) }
-  claim every method except [step] { @checker.audit.forgets_nothing(old @checker.audit) }
-  claim every method except [step, start_check] { @phase() == (old self).phase() }
+  // No call or fault ends a check, drops something from its report or makes it take more reads.
+  claim every method except [step, start_check] { @keeps_check_on_course(old self) }
   claim every pub method except [step] {
     if fails { identical(self, old self) }
   }
@@ -69,6 +69,42 @@ pub spec fn Volume.has_right_tables(self) -> Bool { @tables.match_records(@inode
 // Nothing is wrong, and no report of something that was is still being made.
 pub spec fn Volume.is_healthy(self) -> Bool {
   @snapshot().is_healthy() and (@phase() is not :reporting or @at_swap().is_healthy())
+}
+
+// The most reads that the running check can still take.
+pub spec fn Volume.reads_left(self) -> Int {
+  claim result >= Int(@is_checking())
+
+  if @checker.is_scanning {
+    @checker.scan.reads_left(@inodes) + @reads_after_scan()
+  } else {
+    @checker.audit.reads_left()
+  }
+}
+
+// The swap takes one, and the report at most one for each word of the free map and each inode.
+spec fn Volume.reads_after_scan(self) -> Int {
+  1 + @tables.free_map.block_count.ceil_div(64) + @inodes.capacity
+}
+
+spec fn Volume.keeps_check_on_course(self, before: Volume) -> Bool {
+  (now, was) = (@checker, before.checker)
+  @phase() == before.phase()
+    and now.scan.position == was.scan.position
+    and now.scan.has_no_more_below(@inodes, was.scan, before.inodes, now.scan.position.inode)
+    and @reads_after_scan() == before.reads_after_scan()
+    and now.audit.reads_left() == was.audit.reads_left()
+    and identical(now.audit.at_swap, was.audit.at_swap)
+    and now.audit.forgets_nothing(was.audit)
+}
+
+pub proof fn calls_add_no_reads(before: Volume, after: Volume) {
+  require after.keeps_check_on_course(before)
+
+  claim after.reads_left() <= before.reads_left()
+
+  now = after.checker.scan
+  scan.takes_no_longer(now, after.inodes, before.checker.scan, before.inodes, now.position.inode)
 }
 
 spec fn Volume.snapshot(self) -> Snapshot { Snapshot { volume: @inodes, tables: @tables } }
@@ -209,7 +245,7 @@ pub fn Volume.append(edit self, file: Node, bytes: [u8]) fails Refusal {
   runs = @tables.free_map.find_space(needed, @search_from) else fail Refusal.no_space
   for done, run in runs {
     invariant @inodes.has_same_nodes(old @inodes)
-    invariant @checker.audit.forgets_nothing(old @checker.audit)
+    invariant @keeps_check_on_course(old self)
     invariant if (old self).has_right_tables() { @has_right_tables() }
     invariant every subject: Subject {
       @count(subject)
@@ -231,7 +267,7 @@ pub fn Volume.truncate(edit self, file: Node, size: Size) fails Refusal {
   var excess = @blocks.needed_for(@size(file)) - @blocks.needed_for(size)
   while excess > 0 {
     invariant @has_only_lost_blocks(old self)
-    invariant @checker.audit.forgets_nothing(old @checker.audit)
+    invariant @keeps_check_on_course(old self)
     invariant if (old self).has_right_tables() { @has_right_tables() }
 
     excess -= @remove_run(file, excess).count
@@ -249,6 +285,18 @@ pub fn Volume.discard(edit self, file: Node) fails Refusal {
 
 // Starts a check, which does nothing until `step` is called.
 pub fn Volume.start_check(edit self) fails Refusal {
+  claim fails == (old self).is_checking()
+  claim identical(@inodes, old @inodes)
+    and identical(@blocks, old @blocks)
+    and identical(@tables, old @tables)
+
+  // The scan takes at most a read for each inode, name and run that there is now.
+  claim if succeeds {
+    @phase() is :scanning
+      and @reads_left()
+        <= @inodes.all.size + @inodes.all.sum(inode => inodes.slots_in(inode)) + @reads_after_scan()
+  }
+
   if @is_checking() { fail Refusal.check_running }
   @checker.start(@inodes)
 }
@@ -261,6 +309,7 @@ pub fn Volume.is_checking(self) -> Bool { @phase() is not :idle }
 // With no check running, it does nothing.
 pub fn Volume.step(edit self, budget: Budget) -> Progress {
   claim result.reads <= budget and (result.reads >= 1) == (old self).is_checking()
+  claim @reads_left() <= (old self).reads_left() - result.reads
   claim identical(@inodes, old @inodes) and identical(@blocks, old @blocks)
 
   // The step after the scan's last puts the shadow tables in, and no other step changes a table.
@@ -392,7 +441,7 @@ fn Volume.free(edit self, node: Node) {
 
   while @inodes.slot_count(node.index) > 0 {
     invariant @has_only_lost_blocks(old self)
-    invariant @checker.audit.forgets_nothing(old @checker.audit)
+    invariant @keeps_check_on_course(old self)
     invariant if (old self).has_right_tables() { @has_right_tables() }
 
     _ = @remove_run(node, free_map.word_bits)

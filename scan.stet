@@ -8,6 +8,8 @@
 // from birth, and so are the slots that an inode gains before the scan gets to it. Callers
 // therefore can't make a scan longer by adding records.
 
+part proofs/scan
+
 import ./counting { Region, Subject, count, everywhere }
 import ./inodes { Inodes, Place, Record }
 import ./tables { Change, Tables }
@@ -36,23 +38,26 @@ pub spec fn Scan.is_exact(self, volume: Inodes, shadow: Tables) -> Bool {
   shadow.match_records(volume, @covered()) and @dead_names == count(volume, @covered(), :dead_names)
 }
 
-pub proof fn ends_right(scan: Scan, volume: Inodes, shadow: Tables) {
-  require scan.is_complete() and scan.is_exact(volume, shadow)
+// The most reads that the rest of the scan can take.
+pub spec fn Scan.reads_left(self, volume: Inodes) -> Int {
+  @position.slot + @reads_below(volume, @position.inode)
+}
 
-  claim shadow.match_records(volume, everywhere()) and shadow.skip_vacant(volume)
-  claim scan.dead_names == count(volume, everywhere(), :dead_names)
+spec fn Scan.reads_below(self, volume: Inodes, end: Int) -> Int {
+  claim result >= 0
 
-  prove every subject: Subject {
-    count(volume, scan.covered(), subject) == count(volume, everywhere(), subject)
-  } by {
-    counting.regions_differ(volume, scan.covered(), everywhere(), scan.position, subject)
+  if end <= 0 {
+    0
+  } else {
+    @reads_below(volume, end - 1) + 1 + @slots_to_read(volume, end - 1)
   }
+}
 
-  prove every inode: Size {
-    if volume.is_vacant(inode) { shadow.link_count(inode) == 0 }
-  } by {
-    counting.vacant_has_no_names(volume, everywhere(), inode)
-  }
+spec fn Scan.slots_to_read(self, volume: Inodes, inode: Int) -> Int {
+  min(
+    volume.slots(inode),
+    if 0 <= inode < @first_new_slots.size { @first_new_slots[inode] } else { no_slot },
+  )
 }
 
 pub fn Scan.new(inode_count: Size) -> Scan {
@@ -63,6 +68,10 @@ pub fn Scan.start(edit self, volume: Inodes, edit shadow: Tables) {
   proved require @is_complete() and shadow.are_empty()
 
   claim @is_exact(volume, shadow)
+  claim @reads_left(volume)
+      <= volume.all.size + volume.all.sum(inode => inodes.slots_in(inode)) by {
+    reads_each_once(self, volume, volume.all.size)
+  }
 
   shadow.add(:name(inodes.root.index))
   @position = Place { inode: volume.all.size, slot: 0 }
@@ -92,12 +101,14 @@ pub fn Scan.is_complete(self) -> Bool {
 // Makes at most `budget` reads, and returns how many.
 pub fn Scan.advance(edit self, volume: Inodes, edit shadow: Tables, budget: Size) -> Size {
   claim result <= budget and (result == budget or @is_complete())
+  claim @reads_left(volume) <= (old self).reads_left(volume) - result
   claim Scan.read_next.calls.size == result
   claim result >= 1 or identical(self, old self)
   claim if (old self).is_exact(volume, old shadow) { @is_exact(volume, shadow) }
 
   var reads = 0
   while reads < budget and not @is_complete() {
+    invariant @reads_left(volume) <= (old self).reads_left(volume) - reads
     invariant reads >= 1 or identical(self, old self)
     invariant if (old self).is_exact(volume, old shadow) { @is_exact(volume, shadow) }
 
@@ -129,6 +140,9 @@ fn Scan.read_next(edit self, volume: Inodes, edit shadow: Tables) {
   }
 
   claim if (old self).is_exact(volume, old shadow) { @is_exact(volume, shadow) }
+  claim @reads_left(volume) < (old self).reads_left(volume) by {
+    takes_no_longer(self, volume, old self, volume, @position.inode)
+  }
 
   Place { inode, slot } = @position
   if slot == 0 {
@@ -153,6 +167,10 @@ fn Scan.read_next(edit self, volume: Inodes, edit shadow: Tables) {
 // Call this before an inode gains a slot.
 pub fn Scan.before_growth(edit self, volume: Inodes, inode: Size) {
   claim @dead_names == old @dead_names and @position == old @position
+  claim @first_new_slots.size == old @first_new_slots.size
+    and every index, slot in @first_new_slots { slot <= (old @first_new_slots)[index] }
+  claim inode >= @position.inode
+    or (@first_new_slots.get(inode) is some(slot) and slot <= volume.slots(inode))
   claim every subject: Subject {
     count(volume, @covered(), subject) == count(volume, (old self).covered(), subject)
   } by {
