@@ -6,6 +6,7 @@
 
 part proofs/audit
 
+import cost
 import ./counting { everywhere }
 import ./findings { Finding, Mismatch }
 import ./free_map { Run, word_bits }
@@ -94,6 +95,7 @@ pub fn Audit.advance(
   claim @is_in_time(volume, live, retired)
   claim (old self).is_running() or @found == old @found
   claim result == min(budget, (old self).reads_left())
+  claim cost.steps() <= 400 * result
   claim Audit.compare_word.calls.size + Audit.compare_link.calls.size <= result
   claim @reads_left() == (old self).reads_left() - result
   claim @forgets_nothing(old self)
@@ -217,6 +219,7 @@ fn Audit.report_runs(edit self, word: Size, bits: u64, finding: fn(Run) -> Findi
   }
 
   claim identical(self, Audit { ..old self, found: @found })
+  claim cost.steps() <= word_bits
   claim (old @found).is_prefix_of(@found)
   claim every block: Size {
     if block / word_bits == word and has_bit(bits, block % word_bits) {
@@ -226,6 +229,7 @@ fn Audit.report_runs(edit self, word: Size, bits: u64, finding: fn(Run) -> Findi
 
   var left = bits
   while left != 0 {
+    decreases left.count_ones()
     invariant (left & ~bits) == 0 and (old @found).is_prefix_of(@found)
     invariant every block: Size {
       if block / word_bits == word and has_bit(bits & ~left, block % word_bits) {
@@ -237,6 +241,10 @@ fn Audit.report_runs(edit self, word: Size, bits: u64, finding: fn(Run) -> Findi
 
     run = free_map.lowest_run(word, left)
     @found.push(finding(run))
+    prove (left & ~run.mask()).count_ones() < left.count_ones() by {
+      clearing_leaves_fewer(left, run.mask())
+    }
+
     left &= ~run.mask()
   }
 }

@@ -2,13 +2,15 @@
 
 pub module
 
+import cost
+import ./audit { Audit }
 import ./blocks { Blocks }
 import ./checker { Checker }
 import ./counting { Subject, everywhere, weight }
 import ./findings
 import ./free_map
 import ./inodes { Directory, File, Inode, Inodes, Place, Removal }
-import ./scan
+import ./scan { Scan }
 import ./tables { Tables }
 import ./truth { Fault, Snapshot }
 
@@ -310,6 +312,12 @@ pub fn Volume.is_checking(self) -> Bool { @phase() is not :idle }
 pub fn Volume.step(edit self, budget: Budget) -> Progress {
   claim result.reads <= budget and (result.reads >= 1) == (old self).is_checking()
   claim @reads_left() <= (old self).reads_left() - result.reads
+
+  // Its real work is limited too. The worst read goes through a word's 64 bits a few times.
+  claim cost.steps() <= 400 * budget
+  claim Scan.read_next.calls.size + Audit.compare_word.calls.size + Audit.compare_link.calls.size
+    <= result.reads
+
   claim identical(@inodes, old @inodes) and identical(@blocks, old @blocks)
 
   // The step after the scan's last puts the shadow tables in, and no other step changes a table.

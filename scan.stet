@@ -10,6 +10,7 @@
 
 part proofs/scan
 
+import cost
 import ./counting { Region, Subject, count, everywhere }
 import ./inodes { Inodes, Place, Record }
 import ./tables { Change, Tables }
@@ -102,6 +103,7 @@ pub fn Scan.is_complete(self) -> Bool {
 pub fn Scan.advance(edit self, volume: Inodes, edit shadow: Tables, budget: Size) -> Size {
   claim result <= budget and (result == budget or @is_complete())
   claim @reads_left(volume) <= (old self).reads_left(volume) - result
+  claim cost.steps() <= 100 * budget
   claim Scan.read_next.calls.size == result
   claim result >= 1 or identical(self, old self)
   claim if (old self).is_exact(volume, old shadow) { @is_exact(volume, shadow) }

@@ -102,3 +102,9 @@ pub spec fn Audit.forgets_nothing(self, before: Audit) -> Bool {
     if before.owes(fault) { @owes(fault) }
   }
 }
+
+proof fn clearing_leaves_fewer(bits: u64, cleared: u64) {
+  require (cleared & ~bits) == 0
+
+  claim (bits & ~cleared).count_ones() == bits.count_ones() - cleared.count_ones()
+}
