@@ -2,6 +2,8 @@
 
 pub module
 
+part proofs/repair
+
 import cost
 import ./audit { Audit }
 import ./blocks { Blocks }
@@ -89,48 +91,14 @@ spec fn Volume.reads_after_scan(self) -> Int {
   1 + @tables.free_map.block_count.ceil_div(64) + @inodes.capacity
 }
 
-spec fn Volume.keeps_check_on_course(self, before: Volume) -> Bool {
-  (now, was) = (@checker, before.checker)
-  @phase() == before.phase()
-    and now.scan.position == was.scan.position
-    and now.scan.has_no_more_below(@inodes, was.scan, before.inodes, now.scan.position.inode)
-    and @reads_after_scan() == before.reads_after_scan()
-    and now.audit.reads_left() == was.audit.reads_left()
-    and identical(now.audit.at_swap, was.audit.at_swap)
-    and now.audit.forgets_nothing(was.audit)
-}
-
-pub proof fn calls_add_no_reads(before: Volume, after: Volume) {
-  require after.keeps_check_on_course(before)
-
-  claim after.reads_left() <= before.reads_left()
-
-  now = after.checker.scan
-  scan.takes_no_longer(now, after.inodes, before.checker.scan, before.inodes, now.position.inode)
-}
-
 spec fn Volume.snapshot(self) -> Snapshot { Snapshot { volume: @inodes, tables: @tables } }
 
 spec fn Volume.at_swap(self) -> Snapshot { @checker.audit.at_swap }
 
-spec fn Volume.count(self, subject: Subject) -> Int {
-  counting.count(@inodes, everywhere(), subject)
-}
-
-spec fn Volume.has_only_lost_blocks(self, before: Volume) -> Bool {
-  @inodes.has_same_nodes(before.inodes)
-    and @inodes.has_same_names(before.inodes)
-    and every subject: Subject {
-      if subject is :block(_) {
-        @count(subject) <= before.count(subject)
-      } else {
-        @count(subject) == before.count(subject)
-      }
-    }
-}
-
 pub fn Volume.new(geometry: Geometry) -> Volume {
-  claim result.is_healthy()
+  claim result.is_healthy() and not result.is_checking()
+  claim result.inodes.capacity == geometry.inode_count
+  claim result.tables.free_map.block_count == geometry.block_count
 
   var live = Tables.new(geometry.inode_count, geometry.block_count)
   live.add(:name(root.index))
@@ -233,11 +201,7 @@ pub fn Volume.rename(edit self, from: Node, name: Str, to: Node, new_name: Str) 
     @remove(to, new_name)
   }
 
-  prove @inodes.named(from.index, name) == node
-  spec before_move = self
-  @remove_entry(from, name)
-  @add_entry(to, new_name, node)
-  prove every subject: Subject { @count(subject) == before_move.count(subject) }
+  @move_entry(from, name, to, new_name, node)
   if is_directory { @inodes.set_parent(node.index, to) }
 }
 
@@ -324,7 +288,8 @@ pub fn Volume.step(edit self, budget: Budget) -> Progress {
   spec swaps = old @checker.is_scanning and (old @checker.scan).is_complete()
   claim identical(@tables, if swaps { old @checker.spare } else { old @tables })
 
-  // The tables that go in are right.
+  // A scan can only end in the swap, and the tables that go in are right.
+  claim (@phase() is :scanning) == (old @checker.is_scanning and not swaps)
   claim if swaps { @has_right_tables() }
 
   // Each finding is true of the volume as it was just before the swap.
@@ -349,7 +314,7 @@ pub fn Volume.step(edit self, budget: Budget) -> Progress {
   // Nothing is installed while any place at all is left to scan.
   claim every place: Place {
     identical(@tables, old @tables)
-      or (old @checker.is_scanning and (old @checker.scan).covers(place))
+      or (old @checker.is_scanning and (old @checker.scan).covered().has(place.inode, place.slot))
   }
 
   @checker.step(@inodes, edit @tables, budget)
@@ -411,6 +376,16 @@ fn Volume.remove_entry(edit self, directory: Node, name: Str) {
     @checker.apply(@inodes, edit @tables, :removed(last, moved))
     @checker.apply(@inodes, edit @tables, :added(gap, moved))
   }
+}
+
+fn Volume.move_entry(edit self, from: Node, name: Str, to: Node, new_name: Str, node: Node) {
+  proved require @inodes.named(from.index, name) == node and @inodes.has(node)
+
+  claim @inodes.has_same_nodes(old @inodes)
+  claim if (old self).is_healthy() { @is_healthy() }
+
+  @remove_entry(from, name)
+  @add_entry(to, new_name, node)
 }
 
 fn Volume.add_run(edit self, file: Node, run: Run) {

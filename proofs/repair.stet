@@ -1,0 +1,39 @@
+// What the volume's calls leave alone, as their proofs need it said.
+
+part of repair
+
+spec fn Volume.keeps_check_on_course(self, before: Volume) -> Bool {
+  (now, was) = (@checker, before.checker)
+  @phase() == before.phase()
+    and now.scan.position == was.scan.position
+    and now.scan.has_no_more_below(@inodes, was.scan, before.inodes, now.scan.position.inode)
+    and @reads_after_scan() == before.reads_after_scan()
+    and now.audit.reads_left() == was.audit.reads_left()
+    and identical(now.audit.at_swap, was.audit.at_swap)
+    and now.audit.forgets_nothing(was.audit)
+}
+
+pub proof fn calls_add_no_reads(before: Volume, after: Volume) {
+  require after.keeps_check_on_course(before)
+
+  claim after.reads_left() <= before.reads_left()
+
+  now = after.checker.scan
+  scan.takes_no_longer(now, after.inodes, before.checker.scan, before.inodes, now.position.inode)
+}
+
+spec fn Volume.count(self, subject: Subject) -> Int {
+  counting.count(@inodes, everywhere(), subject)
+}
+
+spec fn Volume.has_only_lost_blocks(self, before: Volume) -> Bool {
+  @inodes.has_same_nodes(before.inodes)
+    and @inodes.has_same_names(before.inodes)
+    and every subject: Subject {
+      if subject is :block(_) {
+        @count(subject) <= before.count(subject)
+      } else {
+        @count(subject) == before.count(subject)
+      }
+    }
+}
