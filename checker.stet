@@ -25,6 +25,7 @@ pub type Checker {
   pub readonly scan: Scan,
   pub readonly audit: Audit,
 }
+  // No finding is left behind when a check ends, and the next one starts from empty tables.
   claim @audit.is_running() or @audit.found.is_empty()
   claim if @is_scanning {
     not @audit.is_running()

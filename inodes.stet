@@ -204,8 +204,6 @@ pub fn Inodes.new(capacity: Size) -> Inodes {
   claim result.all.size == 1 and result.capacity == capacity
   claim every subject: Subject {
     count(result, counting.everywhere(), subject) == Int(subject == :inode(0))
-  } by {
-    counting.region_is_empty(result, counting.everywhere(), subject)
   }
 
   top: Inode = :directory(Box.of(Directory { parent: root }))

@@ -211,7 +211,6 @@ pub fn Volume.append(edit self, file: Node, bytes: [u8]) fails Refusal {
   runs = @tables.free_map.find_space(needed, @search_from) else fail Refusal.no_space
   for done, run in runs {
     invariant @inodes.has_same_nodes(old @inodes)
-    invariant @keeps_check_on_course(old self)
     invariant if (old self).has_right_tables() { @has_right_tables() }
     invariant every subject: Subject {
       @count(subject)
@@ -232,8 +231,6 @@ pub fn Volume.truncate(edit self, file: Node, size: Size) fails Refusal {
   if size > @size(file) { fail Refusal.past_end }
   var excess = @blocks.needed_for(@size(file)) - @blocks.needed_for(size)
   while excess > 0 {
-    invariant @has_only_lost_blocks(old self)
-    invariant @keeps_check_on_course(old self)
     invariant if (old self).has_right_tables() { @has_right_tables() }
 
     excess -= @remove_run(file, excess).count
@@ -424,8 +421,6 @@ fn Volume.free(edit self, node: Node) {
 
   while @inodes.slot_count(node.index) > 0 {
     invariant @has_only_lost_blocks(old self)
-    invariant @keeps_check_on_course(old self)
-    invariant if (old self).has_right_tables() { @has_right_tables() }
 
     _ = @remove_run(node, free_map.word_bits)
   }

@@ -110,10 +110,6 @@ pub fn Scan.advance(edit self, volume: Inodes, edit shadow: Tables, budget: Size
 
   var reads = 0
   while reads < budget and not @is_complete() {
-    invariant @reads_left(volume) <= (old self).reads_left(volume) - reads
-    invariant reads >= 1 or identical(self, old self)
-    invariant if (old self).is_exact(volume, old shadow) { @is_exact(volume, shadow) }
-
     @read_next(volume, edit shadow)
     reads += 1
   }
@@ -142,9 +138,7 @@ fn Scan.read_next(edit self, volume: Inodes, edit shadow: Tables) {
   }
 
   claim if (old self).is_exact(volume, old shadow) { @is_exact(volume, shadow) }
-  claim @reads_left(volume) < (old self).reads_left(volume) by {
-    takes_no_longer(self, volume, old self, volume, @position.inode)
-  }
+  claim @reads_left(volume) < (old self).reads_left(volume)
 
   Place { inode, slot } = @position
   if slot == 0 {

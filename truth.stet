@@ -99,13 +99,7 @@ spec fn Fault.is_told_by(self, finding: Finding) -> Bool {
 pub proof fn health_bears_out_nothing(snapshot: Snapshot, finding: Finding) {
   claim if snapshot.is_healthy() { not snapshot.bears_out(finding) }
 
-  if snapshot.is_healthy() {
-    total_is_right(snapshot, snapshot.tables)
-    if finding is :marked_free(run) | :leaked(run) | :shared(run) {
-      prove run.has(Int(run.first))
-        and snapshot.owners(Int(run.first)) == Int(snapshot.tables.free_map.marks(Int(run.first)))
-    }
-  }
+  if snapshot.is_healthy() { total_is_right(snapshot, snapshot.tables) }
 }
 
 pub proof fn total_is_right(snapshot: Snapshot, right: Tables) {
@@ -120,5 +114,4 @@ pub proof fn total_is_right(snapshot: Snapshot, right: Tables) {
     block => right.free_map.owners(block) > 0,
     block => snapshot.owners(block) > 0,
   )
-  unfold snapshot.free_blocks()
 }

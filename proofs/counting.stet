@@ -26,8 +26,6 @@ pub proof fn records_differ(
   old_census = Census { volume: before, region, subject }
   new_census = Census { volume: after, region, subject }
   inodes_differ(old_census, new_census, a, b, before.all.size)
-  unfold count(before, region, subject)
-  unfold count(after, region, subject)
 }
 
 pub spec fn at_two(volume: Inodes, a: Place, b: Place, region: Region, subject: Subject) -> Int {
@@ -60,8 +58,6 @@ pub proof fn regions_differ(
   old_census = Census { volume, region: before, subject }
   new_census = Census { volume, region: after, subject }
   inodes_differ(old_census, new_census, place, place, volume.all.size)
-  unfold count(volume, before, subject)
-  unfold count(volume, after, subject)
 }
 
 proof fn inodes_differ(x: Census, y: Census, a: Place, b: Place, end: Size) {
@@ -84,6 +80,8 @@ proof fn inodes_differ(x: Census, y: Census, a: Place, b: Place, end: Size) {
     inodes_differ(x, y, a, b, end - 1)
     slots = max(x.volume.slots(end - 1), y.volume.slots(end - 1))
     slots_differ(x, y, end - 1, a.slot, b.slot, slots)
+
+    // Either inode may be the shorter one.
     nothing_past_end(x, end - 1, slots)
     nothing_past_end(y, end - 1, slots)
   }
@@ -129,8 +127,6 @@ pub proof fn records_are_same(before: Inodes, after: Inodes, region: Region, sub
   old_census = Census { volume: before, region, subject }
   new_census = Census { volume: after, region, subject }
   inodes_differ(old_census, new_census, first, first, before.all.size)
-  unfold count(before, region, subject)
-  unfold count(after, region, subject)
 }
 
 // What a count becomes when an inode is freed: its names are then dead ones.
@@ -179,10 +175,6 @@ pub proof fn names_die(
       inodes_differ(old_census, new_census, first, first, before.all.size)
     }
   }
-
-  unfold count(before, region, subject)
-  unfold count(before, region, :inode(freed))
-  unfold count(after, region, subject)
 }
 
 // A region with no records in it has only the root's implied name.
@@ -194,7 +186,6 @@ pub proof fn region_is_empty(volume: Inodes, region: Region, subject: Subject) {
   claim count(volume, region, subject) == Int(subject == :inode(0))
 
   nothing_counts(Census { volume, region, subject })
-  unfold count(volume, region, subject)
 }
 
 proof fn nothing_counts(census: Census) {
@@ -241,6 +232,5 @@ pub proof fn vacant_has_no_names(volume: Inodes, region: Region, inode: Size) {
 
   if volume.is_vacant(inode) {
     nothing_counts(Census { volume, region, subject: :inode(inode) })
-    unfold count(volume, region, :inode(inode))
   }
 }

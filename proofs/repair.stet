@@ -18,6 +18,7 @@ pub proof fn calls_add_no_reads(before: Volume, after: Volume) {
 
   claim after.reads_left() <= before.reads_left()
 
+  // No inode ahead of the scan has more to be read, so their sum hasn't grown.
   now = after.checker.scan
   scan.takes_no_longer(now, after.inodes, before.checker.scan, before.inodes, now.position.inode)
 }
