@@ -10,7 +10,7 @@
 2. Each live change is counted exactly once in the shadow tables, even a move across the scan position.
 3. A correction is installed only after the scan has covered everything that it depends on.
 4. A check reports every record that was wrong and no other, and leaves the tables right.
-5. A step never holds up callers for more reads than it was allowed, and a check always gets to its end.
+5. A step never holds up callers for more reads than it was allowed, and a check ends within a number of reads that's fixed when it starts, whatever calls are made.
 6. A check never changes a name or a byte of a receipt, and on a healthy volume every call goes as it would without one.
 
 ## Other rules
@@ -18,6 +18,7 @@
 - A name can be any text. Calls take a directory and a name, and not a path.
 - Removing an empty directory frees it, whatever its count says. A file is freed only when a removal takes its count to exactly 0, so a count that's too low can go negative.
 - A dead name never leads to the file that reuses its inode. It can be listed, removed or replaced by a rename, but not looked up or moved.
+- A node belongs to one volume. One from another volume, or made in a copy, is either gone here or taken for the node that has its inode and generation.
 - An append is refused if either the free total or the free map says that there's no room.
 - A fault that comes after the swap is left for the next check.
 - A check can't be canceled. One that isn't stepped waits, and its hook goes on working.

@@ -32,11 +32,16 @@ This prints `inode 1: link count was 3, now 1`. demo/main.stet is a longer examp
 A refused call fails with a `Refusal` and changes nothing. To share a volume between cores, put it behind a lock, as in `locked port Store = Volume { append, start_check, step }`. A step then holds the lock just as any other call does (tests/sharing.tests).
 
 ## How a check works
-1. **Scan.** It counts every name and every run of blocks into shadow tables. A hook passes on changes to what it has already scanned. A move is a removal and an addition, each judged by its own side of the scan position.
+1. **Scan.** It counts every name and every run of blocks into shadow tables. A hook passes on changes to what it has already scanned. A move is a removal and an addition, each judged by its own side of the scan position. New names and runs ahead of the scan count as scanned, so the hook takes them and the scan doesn't have to.
 2. **Swap.** Once everything is covered, the shadow tables become the live ones, in constant time.
 3. **Report.** It compares the retired tables with the new ones. A record that's about to change is compared first, so the findings are exactly what was wrong at the swap.
 
 `step(n)` makes at most n reads. A read is of one inode, one directory entry, one run of up to 64 blocks, one link count, one word of the free map, or the free total. So a huge directory or file is spread over many steps too.
+
+Whatever calls come in between, a whole check takes at most:
+- one read for each inode that had ever been used, each name and each run, as they were when it started;
+- one for the swap;
+- one for each word of the free map (64 blocks), and one for each inode in the `Geometry`.
 
 | Finding | Meaning | Corrected |
 |-|-|-|
@@ -51,21 +56,31 @@ A refused call fails with a `Refusal` and changes nothing. To share a volume bet
 The volume's calls trust its tables, so damage can lose data until the swap. The last three findings report what it has already done. The checker itself trusts the directories and the files' block lists.
 
 ## Speed
-`stet build bench/main.stet -o tmp/bench && tmp/bench 10000000` checks ten million receipts. On a four-core test machine that took 42 million reads, in 0.4 to 0.9 s. A step of 256 reads typically took 2 to 5 µs, and 99.9% took under 30 µs. The checker's tables are allocated with the volume: 9 bytes for each inode and 9 for every 64 blocks.
+`stet build bench/main.stet -o tmp/bench && tmp/bench 10000000` checks ten million receipts. On a four-core test machine that took 42 million reads, in 0.2 to 0.4 s. A step of 256 reads typically took 1 to 2 µs, and 99.9% took under 15 µs. The checker's tables are allocated with the volume: 17 bytes for each inode and 9 for every 64 blocks.
 
 ## What's proved
-- No step changes a live table while any part of the volume is left to scan. The step after the scan's last one installs the shadow tables, and no other step changes the live ones.
-- A step never changes a directory, a file's block list or its bytes.
-- The reads that a step reports are within its budget, and at least one while a check is running. The scan moves one position for each read, and the report makes at most one comparison for each.
-- A read of the scan only moves forward, crosses at most one record, and adds one to a shadow link count just if that record is a name for that inode.
-- Told of a name that's added or removed, the hook changes that one shadow count by one if the place was scanned. It ignores a name or a run at a place that wasn't.
+These hold for any order of calls, faults and steps. They're claims on `Volume`, `start_check` and `step` in repair.stet, so a call that's added later has to keep them too. They compare the tables with a plain count of the records (counting.stet), and the findings with what that count says is wrong (truth.stet).
+- **Each change is counted exactly once.** Between any two calls during a scan, the shadow link counts, free map and free total equal a count of the covered records, and so does the number of dead names. The shadow tables are empty when a check starts.
+- **A healthy volume never draws a complaint.** A new volume is healthy, every call but `damage` keeps it so, and no step on one has a finding. Healthy means that the tables are right, that there's no orphan, dead name or shared block, that each directory has one name, and that no earlier damage is still being reported.
+- **Corrections go in only once everything is covered.** A scan can only end in the swap, and no other step changes a live table.
+- **The tables that go in are right,** however wrong the old ones were, and stay right until the next `damage`.
+- **The report is true and complete.** Each finding, with its numbers, is true of the volume just before the swap. A check can't end until a step has reported every record that was then wrong, every orphan and shared block, and any dead names.
+- **A check ends within the reads given above.** Each step of a running check makes at least one, and no call or fault raises the limit on those that are left.
+- **A step keeps to its budget.** The scan's moves and the report's comparisons are no more than the reads that it reports, and those are no more than its budget. Its work is at most 400 loop iterations, or their equivalent, for each read in the budget.
+- **A check never changes a name or a byte,** and a refused call changes nothing.
+
+### Where the proofs stop
+- They're about calls that return. That no call panics isn't proved: see the checks at run time below.
+- The limit on a step's work is in Stet's model of cost, which takes a Map lookup as constant. It isn't a limit on time, and doesn't cover the hook's share of an ordinary call.
+- They take the directories and the files' block lists as the truth, and faults to be those that `damage` makes.
 
 ## What's only tested
-That those pieces add up is tested and not proved. That includes telling the hook of every change, reading a record from its place, and the free map's counting.
-- **Each change is counted once:** the shadow tables equal a plain recount of the scanned records, after every random call and every read, with and without faults.
-- **No false complaint:** a healthy volume draws no finding among random calls, and they go as they do on an unchecked twin.
-- **The report is true and complete, and the tables end up right:** both are compared with a stop-the-world recount, among random calls and faults, and for every placing of two calls from a list of ten in a small check.
-- **A check ends,** even if the volume grows faster than it's read.
-- **The volume itself** agrees with a plain model, and works with several cores behind a lock.
+- **The volume's calls do what was asked:** which of them are accepted, where names end up, and what bytes a file reads back. They're compared with a plain model.
+- **On a healthy volume, calls go as they would without a check.** They're compared with an unchecked twin.
+- **Nothing is reported twice in one check,** and findings have the right text.
+- **Several cores can share a volume behind a lock.**
 
-Indexes and sums are checked at run time where they aren't proved. A `Geometry`, a budget or a flipped block that's out of range is the caller's mistake, and panics.
+The proved rules are tested as well, against a separate stop-the-world recount. That's done among random calls and faults, which include calls on orphans and on nodes that are gone, and for every placing of two or three calls in two small checks.
+
+## What's checked at run time
+Indexes and sums are, where they aren't proved. So is what an edit of a file or a directory takes for granted: that the inode is of that kind, that a name to add is unused, and that a name or a run to remove is there. A failure would be a bug in this package, and panics. A `Geometry`, a budget or a flipped block that's out of range is the caller's mistake, and panics too.
