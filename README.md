@@ -66,12 +66,12 @@ These hold for any order of calls, faults and steps. They're claims on `Volume`,
 - **The tables that go in are right,** however wrong the old ones were, and stay right until the next `damage`.
 - **The report is true and complete.** Each finding, with its numbers, is true of the volume just before the swap. A check can't end until a step has reported every record that was then wrong, every orphan and shared block, and any dead names.
 - **A check ends within the reads given above.** Each step of a running check makes at least one, and no call or fault raises the limit on those that are left.
-- **A step keeps to its budget.** The scan's moves and the report's comparisons are no more than the reads that it reports, and those are no more than its budget. Its work is at most 400 loop iterations, or their equivalent, for each read in the budget.
+- **A step keeps to its budget.** It reports no more reads than its budget. For each of those, it moves the scan or compares a record at most once, and fetches and counts at most one name or run. It never loops forever.
 - **A check never changes a name or a byte,** and a refused call changes nothing.
 
 ### Where the proofs stop
 - They're about calls that return. That no call panics isn't proved: see the checks at run time below.
-- The limit on a step's work is in Stet's model of cost, which takes a Map lookup as constant. It isn't a limit on time, and doesn't cover the hook's share of an ordinary call.
+- A step's work is counted in calls of the functions that fetch, count and compare records. A loop that went around those wouldn't be counted. How long a read, the swap or the hook takes is only measured, by the benchmark.
 - They take the directories and the files' block lists as the truth, and faults to be those that `damage` makes.
 
 ## What's only tested

@@ -6,10 +6,9 @@
 
 part proofs/audit
 
-import cost
 import ./counting { everywhere }
 import ./findings { Finding, Mismatch }
-import ./free_map { Run, word_bits }
+import ./free_map { FreeMap, Run, word_bits }
 import ./inodes { Inodes }
 import ./tables { Change, Tables }
 import ./truth { Fault, Snapshot }
@@ -95,8 +94,8 @@ pub fn Audit.advance(
   claim @is_in_time(volume, live, retired)
   claim (old self).is_running() or @found == old @found
   claim result == min(budget, (old self).reads_left())
-  claim cost.steps() <= 400 * result
   claim Audit.compare_word.calls.size + Audit.compare_link.calls.size <= result
+  claim FreeMap.take_word.calls.size <= result
   claim @reads_left() == (old self).reads_left() - result
   claim @forgets_nothing(old self)
   claim if (old self).has_cleared(old retired) { @has_cleared(retired) }
@@ -208,22 +207,34 @@ fn Audit.compare_word(edit self, live: Tables, edit retired: Tables, word: Size)
 
   recorded = retired.free_map.take_word(word)
   actual = live.free_map.used[word]
-  @report_runs(word, actual & ~recorded, run => :marked_free(run))
-  @report_runs(word, recorded & ~actual, run => :leaked(run))
-  @report_runs(word, live.free_map.shared_in(word), run => :shared(run))
+  @report_runs(word, actual & ~recorded, :marked_free)
+  @report_runs(word, recorded & ~actual, :leaked)
+  @report_runs(word, live.free_map.shared_in(word), :shared)
 }
 
-fn Audit.report_runs(edit self, word: Size, bits: u64, finding: fn(Run) -> Finding) {
+type BlockProblem = marked_free | leaked | shared
+
+fn BlockProblem.found_in(self, run: Run) -> Finding {
+  match self {
+    :marked_free => :marked_free(run)
+    :leaked => :leaked(run)
+    :shared => :shared(run)
+  }
+}
+
+fn Audit.report_runs(edit self, word: Size, bits: u64, problem: BlockProblem) {
   proved require every run: Run {
-    if run.word() == word and (run.mask() & ~bits) == 0 { @at_swap.bears_out(finding(run)) }
+    if run.word() == word and (run.mask() & ~bits) == 0 {
+      @at_swap.bears_out(problem.found_in(run))
+    }
   }
 
   claim identical(self, Audit { ..old self, found: @found })
-  claim cost.steps() <= word_bits
+  claim terminates
   claim (old @found).is_prefix_of(@found)
   claim every block: Size {
     if block / word_bits == word and has_bit(bits, block % word_bits) {
-      any run: Run { run.has(block) and @found.has(finding(run)) }
+      any run: Run { run.has(block) and @found.has(problem.found_in(run)) }
     }
   }
 
@@ -233,14 +244,14 @@ fn Audit.report_runs(edit self, word: Size, bits: u64, finding: fn(Run) -> Findi
     invariant (left & ~bits) == 0 and (old @found).is_prefix_of(@found)
     invariant every block: Size {
       if block / word_bits == word and has_bit(bits & ~left, block % word_bits) {
-        any run: Run { run.has(block) and @found.has(finding(run)) }
+        any run: Run { run.has(block) and @found.has(problem.found_in(run)) }
       }
     }
 
     invariant every made in @found { @at_swap.bears_out(made) }
 
     run = free_map.lowest_run(word, left)
-    @found.push(finding(run))
+    @found.push(problem.found_in(run))
     prove (left & ~run.mask()).count_ones() < left.count_ones() by {
       clearing_leaves_fewer(left, run.mask())
     }

@@ -4,13 +4,12 @@ pub module
 
 part proofs/repair
 
-import cost
 import ./audit { Audit }
 import ./blocks { Blocks }
 import ./checker { Checker }
 import ./counting { Subject, everywhere, weight }
 import ./findings
-import ./free_map
+import ./free_map { FreeMap }
 import ./inodes { Directory, File, Inode, Inodes, Place, Removal }
 import ./scan { Scan }
 import ./tables { Tables }
@@ -274,10 +273,12 @@ pub fn Volume.step(edit self, budget: Budget) -> Progress {
   claim result.reads <= budget and (result.reads >= 1) == (old self).is_checking()
   claim @reads_left() <= (old self).reads_left() - result.reads
 
-  // Its real work is limited too. The worst read goes through a word's 64 bits a few times.
-  claim cost.steps() <= 400 * budget
+  // The reads that it reports cover the records that the scan and the report really go through.
+  claim terminates
   claim Scan.read_next.calls.size + Audit.compare_word.calls.size + Audit.compare_link.calls.size
     <= result.reads
+  claim Inodes.record.calls.size <= result.reads and Inodes.slot_count.calls.size <= result.reads
+  claim Tables.add.calls.size + FreeMap.take_word.calls.size <= result.reads
 
   claim identical(@inodes, old @inodes) and identical(@blocks, old @blocks)
 

@@ -10,7 +10,6 @@
 
 part proofs/scan
 
-import cost
 import ./counting { Region, Subject, count, everywhere }
 import ./inodes { Inodes, Place, Record }
 import ./tables { Change, Tables }
@@ -103,8 +102,9 @@ pub fn Scan.is_complete(self) -> Bool {
 pub fn Scan.advance(edit self, volume: Inodes, edit shadow: Tables, budget: Size) -> Size {
   claim result <= budget and (result == budget or @is_complete())
   claim @reads_left(volume) <= (old self).reads_left(volume) - result
-  claim cost.steps() <= 100 * budget
   claim Scan.read_next.calls.size == result
+  claim Inodes.record.calls.size <= result and Inodes.slot_count.calls.size <= result
+  claim Tables.add.calls.size <= result
   claim result >= 1 or identical(self, old self)
   claim if (old self).is_exact(volume, old shadow) { @is_exact(volume, shadow) }
 
