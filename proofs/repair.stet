@@ -18,8 +18,9 @@ pub proof fn calls_add_no_reads(before: Volume, after: Volume) {
 
   claim after.reads_left() <= before.reads_left()
 
-  // No inode ahead of the scan has more to be read, so their sum hasn't grown.
   now = after.checker.scan
+
+  // No inode ahead of the scan has more to be read, so their sum hasn't grown.
   scan.takes_no_longer(now, after.inodes, before.checker.scan, before.inodes, now.position.inode)
 }
 
