@@ -199,6 +199,18 @@ test "after a check, a shared block stays used until both of its files are gone"
   expect volume.free_blocks() == 7 and check(edit volume).is_empty()
 }
 
+test "after a check, an append doesn't overwrite a file that shares its last block" {
+  var volume = Volume(Geometry { inode_count: 3, block_count: 2, block_size: 8 })
+  a = volume.create_file(root, "a")
+  b = volume.create_file(root, "b")
+  volume.append(a, "KES ")
+  volume.damage(:flip_block(0))
+  volume.append(b, "KES 500")
+  _ = check(edit volume)
+  volume.append(a, "9")
+  expect volume.read(b).utf8() == "KES 500" and volume.read(a).utf8() == "KES 9"
+}
+
 test "a name that dies after it was scanned is reported" {
   var volume = small_volume()
   day = volume.create_directory(root, "day")
