@@ -53,7 +53,7 @@ pub fn walk(volume: Volume) -> (List<Node>, List<Node>) {
 
 // Returns the directories, the files and every kind of node. The files include orphans, and the
 // last list also has nodes that are gone.
-fn nodes(volume: Volume) -> (List<Node>, List<Node>, List<Node>) {
+pub fn nodes(volume: Volume) -> (List<Node>, List<Node>, List<Node>) {
   var directories = List<Node>(), files = List<Node>(), gone = List<Node>()
   for index, inode in volume.inodes.all {
     node = volume.inodes.node_at(index)

@@ -1,0 +1,43 @@
+// Whatever damage has done to a volume, it does no more once a check has swapped its tables.
+
+import random
+import ../repair { Node, Volume }
+import ./calls
+import ./recount
+
+// Returns the bytes of every file, named or not.
+fn contents(volume: Volume) -> Map<Node, List<u8>> {
+  (_, files, _) = calls.nodes(volume)
+  Map.of(files, file => (file, volume.read(file)))
+}
+
+test "after the swap, a call harms no file and changes only the bytes that it's asked to" (
+  seed: u64,
+) {
+  var rng = random.new(seed), volume = calls.used_volume(edit rng, 0.3)
+
+  // Losing the whole free map makes files share blocks, with each other and with themselves.
+  for block in 0..calls.cramped.block_count {
+    if volume.tables.free_map.is_used(block) { volume.damage(:flip_block(u32(block))) }
+  }
+
+  for _ in 0..20 { calls.act(edit rng, edit volume, 0.3) }
+  volume.start_check()
+  while volume.phase() is :scanning { _ = volume.step(9) }
+
+  for _ in 0..60 {
+    var expected = contents(volume)
+    before = recount.recount(volume)
+    call = calls.random_call(edit rng, volume)
+    if calls.make(edit volume, call) is none {
+      if call is :append(file, bytes) { expected[file].extend(bytes) }
+      if call is :truncate(file, size) { expected[file].truncate(size) }
+    }
+
+    if rng.chance(0.3) { _ = volume.step(1) }
+    for file, bytes in contents(volume) { expect bytes == (expected.get(file) else []) }
+    after = recount.recount(volume)
+    expect after.dead_names <= before.dead_names
+    for block, owners in after.owners { expect owners <= max(before.owners[block], 1) }
+  }
+}
