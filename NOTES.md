@@ -20,6 +20,7 @@
 - A dead name never leads to the file that reuses its inode. It can be listed, removed or replaced by a rename, but not looked up or moved.
 - A node belongs to one volume. One from another volume, or made in a copy, is either gone here or taken for the node that has its inode and generation.
 - An append is refused if either the free total or the free map says that there's no room.
+- An append never writes to a block that a check has found to be shared. A file that ends partway through one moves those bytes to a new block, so that append needs one more free block.
 - A fault that comes after the swap is left for the next check.
 - A check can't be canceled. One that isn't stepped waits, and its hook goes on working.
 - A volume has at most 2^32 blocks.

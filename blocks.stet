@@ -21,6 +21,11 @@ pub fn Blocks.read(self, file: File) -> List<u8> {
   contents
 }
 
+// Returns the bytes that come after a file's whole blocks, given its last block and its size.
+pub fn Blocks.read_tail(self, block: Size, size: Size) -> List<u8> {
+  @bytes[@block_size * block..].first_items(size % @block_size)
+}
+
 // Writes the last bytes of a file that has already grown to hold them. It works backward, so that
 // it visits only the runs that it writes to.
 pub fn Blocks.write_end(edit self, file: File, bytes: [u8]) {

@@ -106,6 +106,12 @@ pub fn FreeMap.is_used(self, block: Size) -> Bool {
   ((@used[block / word_bits] >> (block % word_bits)) & 1) == 1
 }
 
+pub fn FreeMap.is_shared(self, block: Size) -> Bool {
+  claim result == (@extra(block) > 0)
+
+  ((@shared_in(block / word_bits) >> (block % word_bits)) & 1) == 1
+}
+
 // Returns the bits of a word's blocks that have more than one owner.
 pub fn FreeMap.shared_in(self, word: Size) -> u64 {
   claim every block: Size {

@@ -204,25 +204,20 @@ pub fn Volume.rename(edit self, from: Node, name: Str, to: Node, new_name: Str) 
   if is_directory { @inodes.set_parent(node.index, to) }
 }
 
+// A shared block is never written to, so a file that ends partway through one moves to a new block.
 pub fn Volume.append(edit self, file: Node, bytes: [u8]) fails Refusal {
   size = @size(file)
-  needed = @blocks.needed_for(size + bytes.size) - @blocks.needed_for(size)
+  if bytes.is_empty() { return }
+
+  moved = @shared_tail(@inodes.file(file))
+  needed = @blocks.needed_for(size + bytes.size) - @blocks.needed_for(size - moved.size)
   runs = @tables.free_map.find_space(needed, @search_from) else fail Refusal.no_space
-  for done, run in runs {
-    invariant @inodes.has_same_nodes(old @inodes)
-    invariant if (old self).has_right_tables() { @has_right_tables() }
-    invariant every subject: Subject {
-      @count(subject)
-        == (old self).count(subject)
-          + if subject is :block(block) { runs[..done].count(added => added.has(block)) } else { 0 }
-    }
-
-    @add_run(file, run)
-    @search_from = run.word()
-  }
-
+  if not moved.is_empty() { _ = @remove_run(file, 1) }
+  prove if (old self).is_healthy() { identical(self, old self) }
+  @add_runs(file, runs)
+  prove if (old self).is_healthy() { counting.is_unharmed(@inodes) }
   @inodes.set_size(file.index, size + bytes.size)
-  @blocks.write_end(@inodes.file(file), bytes)
+  @blocks.write_end(@inodes.file(file), if moved.is_empty() { bytes } else { moved + bytes })
 }
 
 // Keeps the first `size` bytes of a file.
@@ -344,6 +339,15 @@ fn Volume.require_unused(self, directory: Node, name: Str) {
   if @inodes.directory(directory).entries.has(name) { fail Refusal.name_taken }
 }
 
+// Returns the bytes that a file has in its last block, if that's shared and they don't fill it.
+fn Volume.shared_tail(self, file: File) -> List<u8> {
+  claim if @is_healthy() { result.is_empty() }
+
+  last = file.runs.last() else return []
+  block = last.end() - 1
+  if @tables.free_map.is_shared(block) { @blocks.read_tail(block, file.size) } else { [] }
+}
+
 fn Volume.add_entry(edit self, directory: Node, name: Str, node: Node) {
   proved require node.index != 0 and @inodes.has(node)
 
@@ -384,6 +388,28 @@ fn Volume.move_entry(edit self, from: Node, name: Str, to: Node, new_name: Str, 
 
   @remove_entry(from, name)
   @add_entry(to, new_name, node)
+}
+
+fn Volume.add_runs(edit self, file: Node, runs: [Run]) {
+  claim @inodes.has_same_nodes(old @inodes)
+  claim every subject: Subject {
+    @count(subject)
+      == (old self).count(subject)
+        + if subject is :block(block) { runs.count(added => added.has(block)) } else { 0 }
+  }
+
+  for done, run in runs {
+    invariant @inodes.has_same_nodes(old @inodes)
+    invariant if (old self).has_right_tables() { @has_right_tables() }
+    invariant every subject: Subject {
+      @count(subject)
+        == (old self).count(subject)
+          + if subject is :block(block) { runs[..done].count(added => added.has(block)) } else { 0 }
+    }
+
+    @add_run(file, run)
+    @search_from = run.word()
+  }
 }
 
 fn Volume.add_run(edit self, file: Node, run: Run) {

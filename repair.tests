@@ -211,6 +211,22 @@ test "after a check, an append doesn't overwrite a file that shares its last blo
   expect volume.read(b).utf8() == "KES 500" and volume.read(a).utf8() == "KES 9"
 }
 
+test "an append to a shared block is refused until there's a block to move to" {
+  var volume = Volume(Geometry { inode_count: 4, block_count: 2, block_size: 8 })
+  a = volume.create_file(root, "a")
+  volume.append(a, "KES ")
+  volume.damage(:flip_block(0))
+  volume.append(volume.create_file(root, "b"), "KES ")
+  _ = check(edit volume)
+  volume.append(volume.create_file(root, "c"), "x")
+  volume.append(a, "")
+  expect volume.append(a, "9") fails :no_space
+
+  volume.remove(root, "c")
+  volume.append(a, "9")
+  expect volume.free_blocks() == 0 and check(edit volume).is_empty()
+}
+
 test "a name that dies after it was scanned is reported" {
   var volume = small_volume()
   day = volume.create_directory(root, "day")
