@@ -275,6 +275,9 @@ pub fn Volume.step(edit self, budget: Budget) -> Progress {
   claim Inodes.record.calls.size <= result.reads and Inodes.slot_count.calls.size <= result.reads
   claim Tables.add.calls.size + FreeMap.take_word.calls.size <= result.reads
 
+  // No work piles up for a step: it has at most three findings for each block of a word it reads.
+  claim result.findings.size <= 3 * 64 * result.reads
+
   claim identical(@inodes, old @inodes) and identical(@blocks, old @blocks)
 
   // The step after the scan's last puts the shadow tables in, and no other step changes a table.
