@@ -44,18 +44,20 @@ pub type FreeMap {
 
   // A damaged map can give out a block twice. For each word where that has happened, this counts
   // each block's owners after the first, so that the block stays used until they've all let go.
-  extra_owners: Map<Int, [Int; word_bits]> = Map(),
+  // Every word has a place from the start, since a table that grew would hold up a step as it did.
+  extra_owners: List<Box<[Int; word_bits]>?>,
 }
   claim @used.size == @block_count.ceil_div(word_bits)
-  claim every word, _ in @extra_owners { word < @used.size }
+  claim @extra_owners.size == @used.size
 
 pub spec fn FreeMap.marks(self, block: Int) -> Bool {
   0 <= block < @used.size * word_bits and has_bit(@used[block / word_bits], block % word_bits)
 }
 
 pub spec fn FreeMap.extra(self, block: Int) -> Int {
-  if block >= 0 and @extra_owners.get(block / word_bits) is some(extra) {
-    extra[block % word_bits]
+  if 0 <= block < @extra_owners.size * word_bits
+      and @extra_owners[block / word_bits] is some(extra) {
+    extra.value[block % word_bits]
   } else {
     0
   }
@@ -99,7 +101,7 @@ pub fn FreeMap.new(block_count: BlockCount) -> FreeMap {
   claim result.is_consistent() and every block: Size { result.owners(block) == 0 }
 
   used = List.filled(block_count.ceil_div(word_bits), u64(0))
-  FreeMap { block_count, used, free_count: block_count }
+  FreeMap { block_count, used, free_count: block_count, extra_owners: List.filled(used.size, none) }
 }
 
 pub fn FreeMap.is_used(self, block: Size) -> Bool {
@@ -118,8 +120,7 @@ pub fn FreeMap.shared_in(self, word: Size) -> u64 {
     if block / word_bits == word { has_bit(result, block % word_bits) == (@extra(block) > 0) }
   }
 
-  if @extra_owners.is_empty() { return 0 }
-  extra = @extra_owners.get(word) else return 0
+  extra = (@extra_owners[word] else return 0).value
   var bits: u64 = 0
   for bit in 0..word_bits {
     invariant every k in 0..word_bits { has_bit(bits, k) == (k < bit and extra[k] > 0) }
@@ -175,7 +176,7 @@ pub fn FreeMap.take_word(edit self, word: Size) -> u64 {
     @extra(block) == if block / word_bits == word { 0 } else { (old self).extra(block) }
   }
 
-  if not @extra_owners.is_empty() { @extra_owners.swap_remove(word) }
+  @extra_owners[word] = none
   replace(edit @used[word], 0)
 }
 
@@ -187,7 +188,8 @@ fn FreeMap.change_extra_owners(edit self, word: Size, bits: u64, change: Int) {
     @extra(block) == (old self).extra(block) + if is_changed { change } else { 0 }
   }
 
-  edit extra = @extra_owners.get_or_insert(word, [0; word_bits])
+  var counts = @extra_owners[word].take() else Box.of([0; word_bits])
+  edit extra = counts.value
   spec before = extra
   for bit in 0..word_bits {
     invariant every k in 0..word_bits {
@@ -197,7 +199,7 @@ fn FreeMap.change_extra_owners(edit self, word: Size, bits: u64, change: Int) {
     if ((bits >> bit) & 1) == 1 { extra[bit] += change }
   }
 
-  if extra.all(owners => owners == 0) { @extra_owners.swap_remove(word) }
+  if extra.any(owners => owners != 0) { @extra_owners[word] = counts }
 }
 
 // Finds `needed` free blocks without marking them, going once around the map from `start_word`.

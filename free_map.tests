@@ -31,7 +31,7 @@ test "a block with two owners is freed by the second to let go" {
   map.remove(run(0, 3))
   expect map.used == [0b1100] and map.shared_in(0) == 0
   map.remove(run(2, 2))
-  expect map.used == [0] and map.free_count == 8 and map.extra_owners.is_empty()
+  expect map.used == [0] and map.free_count == 8 and map.extra_owners[0] is none
 }
 
 type Step = add(u8, u8) | remove(u8)
