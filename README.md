@@ -34,7 +34,7 @@ A refused call fails with a `Refusal` and changes nothing. To share a volume bet
 ## How a check works
 1. **Scan.** It counts every name and every run of blocks into shadow tables. A hook passes on changes to what it has already scanned. A move is a removal and an addition, each judged by its own side of the scan position. New names and runs ahead of the scan count as scanned, so the hook takes them and the scan doesn't have to.
 2. **Swap.** Once everything is covered, the shadow tables become the live ones, in constant time.
-3. **Report.** It compares the retired tables with the new ones. A record that's about to change is compared first, so the findings are exactly what was wrong at the swap.
+3. **Report.** It compares the retired tables with the new ones. A record that's about to change before its turn is saved first, so the findings are exactly what was wrong at the swap.
 
 `step(n)` makes at most n reads. A read is of one inode, one directory entry, one run of up to 64 blocks, one link count, one word of the free map, or the free total. So a huge directory or file is spread over many steps too.
 
@@ -56,7 +56,7 @@ Whatever calls come in between, a whole check takes at most:
 The volume's calls trust its tables, so damage can lose data until the swap. The last three findings report what it has already done. The checker itself trusts the directories and the files' block lists.
 
 ## Speed
-`stet build bench/main.stet -o tmp/bench && tmp/bench 10000000` checks ten million receipts. On a four-core test machine that took 42 million reads, in 0.2 to 0.4 s. A step of 256 reads typically took 1 to 2 µs, and 99.9% took under 15 µs. The checker's tables are allocated with the volume: 17 bytes for each inode and 9 for every 64 blocks.
+`stet build bench/main.stet -o tmp/bench && tmp/bench 10000000` checks ten million receipts. On a four-core test machine that took 42 million reads, in 0.2 to 0.4 s. A step of 256 reads typically took 1 to 2 µs, and 99.9% took under 15 µs. The checker's tables are allocated with the volume: 24 bytes for each inode and 24 for every 64 blocks. None of them grows. A record that the report saves takes a few dozen bytes more until its turn, and a word with a shared block takes 512.
 
 ## What's proved
 These hold for any order of calls, faults and steps. They're claims on `Volume`, `start_check` and `step` in repair.stet, so a call that's added later has to keep them too. They compare the tables with a plain count of the records (counting.stet), and the findings with what that count says is wrong (truth.stet).

@@ -14,7 +14,7 @@ pub type Budget = Size where it >= 1
 
 pub type Phase = idle | scanning | reporting
 
-// Each finding is handed over once, by the first step to end after it was made.
+// Each finding is handed over once, by the step that compares its record.
 pub data Progress { reads: Size, findings: List<Finding> }
 
 pub type Checker {
@@ -25,19 +25,16 @@ pub type Checker {
   pub readonly scan: Scan,
   pub readonly audit: Audit,
 }
-  // No finding is left behind when a check ends, and the next one starts from empty tables.
-  claim @audit.is_running() or @audit.found.is_empty()
+  // A check leaves the spare tables empty for the next one.
   claim if @is_scanning {
     not @audit.is_running()
   } else {
-    @scan.is_complete() and @audit.has_cleared(@spare)
+    @scan.is_complete() and @audit.has_retired(@spare)
   }
 
 // Both sets of tables are for this volume, which lets a report clear all that it retires.
 pub spec fn Checker.fits(self, volume: Inodes, live: Tables) -> Bool {
-  live.free_map.block_count == @spare.free_map.block_count
-    and live.skip_vacant(volume)
-    and (@is_scanning or @spare.skip_vacant(volume))
+  live.free_map.block_count == @spare.free_map.block_count and live.skip_vacant(volume)
 }
 
 pub fn Checker.new(volume: Inodes, inode_count: Size, block_count: BlockCount) -> Checker {
@@ -60,44 +57,36 @@ pub fn Checker.start(edit self, volume: Inodes) {
 }
 
 pub fn Checker.step(edit self, volume: Inodes, edit live: Tables, budget: Budget) -> Progress {
-  proved require @fits(volume, live) and @audit.is_in_time(volume, live, @spare)
+  proved require @fits(volume, live) and @audit.is_in_time(volume, live)
   proved require if @is_scanning { @scan.is_exact(volume, @spare) }
 
-  var reads = 0
-  if @is_scanning {
-    if @scan.is_complete() {
-      // Any name or run could bear on any record, so nothing goes in until all are covered.
-      proof scan.ends_right(@scan, volume, @spare)
-      swap(edit live, edit @spare)
-      @audit.start(volume, live, edit @spare, @scan.dead_names)
-      @is_scanning = false
-      reads = 1
-    } else {
-      reads = @scan.advance(volume, edit @spare, budget)
-    }
+  if not @is_scanning {
+    (reads, found) = @audit.advance(volume, live, edit @spare, budget)
+    Progress { reads, findings: found }
+  } else if not @scan.is_complete() {
+    Progress { reads: @scan.advance(volume, edit @spare, budget), findings: [] }
   } else {
-    reads = @audit.advance(volume, live, edit @spare, budget)
+    // Any name or run could bear on any record, so nothing goes in until all are covered.
+    proof scan.ends_right(@scan, volume, @spare)
+    swap(edit live, edit @spare)
+    found = @audit.start(volume, live, edit @spare, @scan.dead_names)
+    @is_scanning = false
+    Progress { reads: 1, findings: found }
   }
-
-  Progress { reads, findings: @audit.take_findings() }
 }
 
 // Applies a change in the primary records to the live tables, once a running check has heard of it.
 pub fn Checker.apply(edit self, volume: Inodes, edit live: Tables, change: Change) {
-  proved require if change is :allocated(inode) and not @is_scanning {
-    @spare.link_count(inode) == 0
-  }
+  proved require @audit.is_in_time_for(change, volume, live)
 
-  proved require @audit.is_in_time_for(change, volume, live, @spare)
-
-  claim @audit.is_in_time(volume, live, @spare) and not @audit.awaits(change)
-  claim @audit.forgets_nothing(old @audit)
+  claim @audit.is_in_time(volume, live) and not @audit.awaits(change)
+  claim @audit.is_as_far_as(old @audit)
   claim live.follow(old live, change, everywhere()) and @phase() == (old self).phase()
 
   if @is_scanning {
     @scan.pass_on(edit @spare, change)
   } else if @audit.is_running() {
-    @audit.before(volume, live, edit @spare, change)
+    @audit.before(volume, live, change)
   }
 
   live.apply(change)
@@ -111,13 +100,13 @@ pub fn Checker.before_growth(edit self, volume: Inodes, inode: Size) {
 // The next two keep a fault that comes after the swap out of this check's report, which would
 // otherwise give the damaged record as the actual one.
 pub fn Checker.before_link_fault(edit self, volume: Inodes, live: Tables, inode: Size) {
-  proved require @audit.is_in_time(volume, live, @spare)
+  proved require @audit.is_in_time(volume, live)
 
-  @audit.before_link(volume, live, edit @spare, inode)
+  @audit.before_link(volume, live, inode)
 }
 
 pub fn Checker.before_block_fault(edit self, live: Tables, block: Size) {
-  proved require @audit.words_are_in_time(live, @spare)
+  proved require @audit.words_are_in_time(live)
 
-  @audit.before_word(live, edit @spare, block / free_map.word_bits)
+  @audit.before_word(live, block / free_map.word_bits)
 }

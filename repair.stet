@@ -52,7 +52,7 @@ pub type Volume {
   // tables equal a plain count of the records that it has covered.
   claim if @checker.is_scanning { @checker.scan.is_exact(@inodes, @checker.spare) }
   claim @checker.fits(@inodes, @tables)
-  claim @checker.audit.is_in_time(@inodes, @tables, @checker.spare)
+  claim @checker.audit.is_in_time(@inodes, @tables)
   // No call or fault ends a check, drops something from its report or makes it take more reads.
   claim every method except [step, start_check] { @keeps_check_on_course(old self) }
   claim every pub method except [step] {
@@ -292,12 +292,13 @@ pub fn Volume.step(edit self, budget: Budget) -> Progress {
   claim identical(@at_swap(), if swaps { (old self).snapshot() } else { (old self).at_swap() })
   claim every finding in result.findings { @at_swap().bears_out(finding) }
 
-  // All that was wrong is owed from the swap until a step reports it, and the check can't end
-  // first.
+  // All that was wrong is reported exactly once. It's owed from the swap until a step reports it,
+  // and the check can't end first.
   claim every fault: Fault {
-    if (swaps and @at_swap().has(fault)) or (old @checker.audit).owes(fault) {
-      fault.is_in(result.findings) or (@checker.audit.owes(fault) and @phase() is :reporting)
-    }
+    was_owed = (swaps and @at_swap().has(fault)) or (old @checker.audit).owes(fault)
+    is_owed = @checker.audit.owes(fault)
+    fault.times_in(result.findings) + Int(is_owed) == Int(was_owed)
+      and (not is_owed or @phase() is :reporting)
   }
 
   // A healthy volume never draws a complaint.

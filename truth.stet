@@ -28,7 +28,7 @@ pub spec fn Snapshot.free_blocks(self) -> Int {
   map.block_count - range_list(0, map.used.size * word_bits).count(block => @owners(block) > 0)
 }
 
-spec fn Snapshot.has_node(self, node: Node) -> Bool {
+pub spec fn Snapshot.has_node(self, node: Node) -> Bool {
   not @volume.is_vacant(node.index) and @volume.generation(node.index) == node.generation
 }
 
@@ -57,6 +57,10 @@ pub spec fn Snapshot.bears_out(self, finding: Finding) -> Bool {
   }
 }
 
+pub spec fn Snapshot.bears_out_all(self, findings: [Finding]) -> Bool {
+  every finding in findings { @bears_out(finding) }
+}
+
 // One thing that a report may have to mention, by its inode or its block.
 pub type Fault =
   | link_count(Size)
@@ -80,8 +84,8 @@ pub spec fn Snapshot.has(self, fault: Fault) -> Bool {
   }
 }
 
-pub spec fn Fault.is_in(self, findings: [Finding]) -> Bool {
-  any finding in findings { @is_told_by(finding) }
+pub spec fn Fault.times_in(self, findings: [Finding]) -> Int {
+  findings.count(finding => @is_told_by(finding))
 }
 
 spec fn Fault.is_told_by(self, finding: Finding) -> Bool {

@@ -8,9 +8,7 @@ spec fn Volume.keeps_check_on_course(self, before: Volume) -> Bool {
     and now.scan.position == was.scan.position
     and now.scan.has_no_more_below(@inodes, was.scan, before.inodes, now.scan.position.inode)
     and @reads_after_scan() == before.reads_after_scan()
-    and now.audit.reads_left() == was.audit.reads_left()
-    and identical(now.audit.at_swap, was.audit.at_swap)
-    and now.audit.forgets_nothing(was.audit)
+    and now.audit.is_as_far_as(was.audit)
 }
 
 pub proof fn calls_add_no_reads(before: Volume, after: Volume) {
