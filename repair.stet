@@ -235,6 +235,12 @@ pub fn Volume.truncate(edit self, file: Node, size: Size) fails Refusal {
 
 // Frees an orphan. To keep one instead, give it a name with `link`.
 pub fn Volume.discard(edit self, file: Node) fails Refusal {
+  spec is_file = (old self).exists(file) and not (old self).is_directory(file)
+  claim succeeds == (is_file and (old @tables).link_count(file.index) == 0)
+
+  // While the tables are right, a file with a name is safe, even if a report called it an orphan.
+  claim if succeeds and (old self).has_right_tables() { (old self).count(:inode(file.index)) == 0 }
+
   _ = @inodes.file(file)
   if @link_count(file) != 0 { fail Refusal.still_linked }
   @free(file)

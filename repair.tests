@@ -123,6 +123,17 @@ test "a count that's too high leaves an orphan, which can be discarded once it's
   expect not volume.exists(file) and volume.free_blocks() == 8
 }
 
+test "a file whose count has gone negative is kept, since it may still have names" {
+  var volume = small_volume()
+  file = volume.create_file(root, "a")
+  volume.link(root, "b", file)
+  volume.damage(:link_count(file, 0))
+  volume.remove(root, "a")
+  expect volume.discard(file) fails :still_linked
+  expect check(edit volume) == ["inode 1: link count was -1, now 1"]
+  expect volume.lookup(root, "b") == file
+}
+
 test "a block that's wrongly marked free is overwritten" {
   var volume = small_volume()
   file = volume.create_file(root, "a")

@@ -66,6 +66,13 @@ fn Observer.step(edit self, edit volume: Volume, budget: Int) {
   if volume.phase() is :idle { expect canonical(@reported) == canonical(@expected) }
 }
 
+fn check(edit volume: Volume) -> List<Finding> {
+  var observer = Observer {}
+  volume.start_check()
+  while volume.is_checking() { observer.step(edit volume, 9) }
+  observer.reported
+}
+
 test "a check reports just what was wrong at the swap, and leaves the tables right" (seed: u64) {
   var rng = random.new(seed), volume = calls.used_volume(edit rng, 0.3)
   for _ in 0..4 {
@@ -80,6 +87,12 @@ test "a check reports just what was wrong at the swap, and leaves the tables rig
 
     if fault_rate == 0.0 { recount.recount(volume).expect_in(volume.tables) }
   }
+}
+
+test "the next check repeats just the findings that weren't corrected" (seed: u64) {
+  var rng = random.new(seed), volume = calls.used_volume(edit rng, 0.3)
+  first = check(edit volume)
+  expect check(edit volume) == first.filter(finding => not finding.is_corrected())
 }
 
 test "a healthy volume draws no complaint, and its calls go as they would unchecked" (seed: u64) {
