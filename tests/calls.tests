@@ -91,10 +91,11 @@ pub fn random_call(edit rng: Rng, volume: Volume) -> Call {
 
 pub fn random_damage(edit rng: Rng, volume: Volume) -> Damage {
   (directories, files, _) = nodes(volume)
+  block_count = volume.tables.free_map.block_count
   match rng.below(9) {
     0..=3 => :link_count(pick(edit rng, files, directories), u32(rng.below(4)))
-    4..=7 => :flip_block(u32(rng.below(cramped.block_count)))
-    else => :free_blocks(rng.below(2 * cramped.block_count))
+    4..=7 if block_count > 0 => :flip_block(u32(rng.below(block_count)))
+    else => :free_blocks(rng.below(2 * block_count + 2))
   }
 }
 

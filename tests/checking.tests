@@ -89,6 +89,27 @@ test "a check reports just what was wrong at the swap, and leaves the tables rig
   }
 }
 
+test "a check keeps the rules in any geometry, beside calls on another volume's nodes" (seed: u64) {
+  var rng = random.new(seed)
+  other = calls.used_volume(edit rng, 0.0)
+  block_counts = [0, 1, 63, 64, 65, 128, 129]
+  var volume = Volume(Geometry {
+    inode_count: 1 + rng.below(8),
+    block_count: block_counts[rng.below(block_counts.size)],
+    block_size: 1 + rng.below(9),
+  })
+
+  for _ in 0..4 {
+    var observer = Observer {}
+    volume.start_check()
+    while volume.is_checking() {
+      for _ in 0..rng.below(8) { calls.act(edit rng, edit volume, 0.3) }
+      _ = calls.make(edit volume, calls.random_call(edit rng, other))
+      observer.step(edit volume, rng.between(1, 4))
+    }
+  }
+}
+
 test "the next check repeats just the findings that weren't corrected" (seed: u64) {
   var rng = random.new(seed), volume = calls.used_volume(edit rng, 0.3)
   first = check(edit volume)
