@@ -51,9 +51,9 @@ Whatever calls come in between, a whole check takes at most:
 | `:free_blocks(mismatch)` | The free total was wrong | Yes |
 | `:orphan(node)` | A count was too high, so a file outlived its last name | No: `link` or `discard` it |
 | `:dead_names(count)` | A count was too low, so a file was freed while it had names | No: find them with `list` and `exists`, and `remove` them |
-| `:shared(run)` | Blocks were given out twice, so data was overwritten | No, but they now stay used until all their files let go |
+| `:shared(run)` | Blocks were given out twice, so data was overwritten | No, but they now stay used until all their files let go, and nothing writes to them |
 
-The volume's calls trust its tables, so damage can lose data until the swap. The last three findings report what it has already done. The checker itself trusts the directories and the files' block lists.
+The volume's calls trust its tables, so damage can lose data until the swap. The last three findings report the harm that still shows at the swap. A check doesn't look at bytes, so **a clean report doesn't mean that no receipt was overwritten**: if one of a block's two files let go of it before the swap, the block is at most reported as `:marked_free`. The checker itself trusts the directories and the files' block lists.
 
 ## Speed
 `stet build bench/main.stet -o tmp/bench && tmp/bench 10000000` checks ten million receipts. On a four-core test machine that took 42 million reads, in 0.2 to 0.4 s. A step of 256 reads typically took 1 to 2 µs, and 99.9% took under 15 µs. The checker's tables are allocated with the volume: 24 bytes for each inode and 24 for every 64 blocks. None of them grows. A record that the report saves takes a few dozen bytes more until its turn, and a word with a shared block takes 512.
@@ -64,9 +64,10 @@ These hold for any order of calls, faults and steps. They're claims on `Volume`,
 - **A healthy volume never draws a complaint.** A new volume is healthy, every call but `damage` keeps it so, and no step on one has a finding. Healthy means that the tables are right, that there's no orphan, dead name or shared block, that each directory has one name, and that no earlier damage is still being reported.
 - **Corrections go in only once everything is covered.** A scan can only end in the swap, and no other step changes a live table.
 - **The tables that go in are right,** however wrong the old ones were, and stay right until the next `damage`.
-- **The report is true and complete.** Each finding, with its numbers, is true of the volume just before the swap. A check can't end until a step has reported every record that was then wrong, every orphan and shared block, and any dead names.
+- **The report is true and complete.** Each finding, with its numbers, is true of the volume just before the swap. A check can't end until a step has reported every record that was then wrong, every orphan and shared block, and any dead names. It reports each of them exactly once.
 - **A check ends within the reads given above.** Each step of a running check makes at least one, and no call or fault raises the limit on those that are left.
-- **A step keeps to its budget.** It reports no more reads than its budget. For each of those, it moves the scan or compares a record at most once, and fetches and counts at most one name or run. It never loops forever.
+- **A step keeps to its budget.** It reports no more reads than its budget. For each of those, it moves the scan or compares a record at most once, fetches and counts at most one name or run, and returns at most 192 findings. It never loops forever.
+- **While the tables are right, `discard` never frees a file that has a name.**
 - **A check never changes a name or a byte,** and a refused call changes nothing.
 
 ### Where the proofs stop
@@ -77,7 +78,9 @@ These hold for any order of calls, faults and steps. They're claims on `Volume`,
 ## What's only tested
 - **The volume's calls do what was asked:** which of them are accepted, where names end up, and what bytes a file reads back. They're compared with a plain model.
 - **On a healthy volume, calls go as they would without a check.** They're compared with an unchecked twin.
-- **Nothing is reported twice in one check,** and findings have the right text.
+- **Old damage does no more harm after the swap.** No call changes a byte that it wasn't asked to, leaves a dead name or gives a block a second owner.
+- **A read hides no work that grows with the volume.** The memory that it asks for is held to a limit, on badly damaged volumes.
+- **Findings have the right text,** and `is_corrected` is false of just those that the next check repeats.
 - **Several cores can share a volume behind a lock.**
 
 The proved rules are tested as well, against a separate stop-the-world recount. That's done among random calls and faults, which include calls on orphans and on nodes that are gone, and for every placing of two or three calls in two small checks.
