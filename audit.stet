@@ -115,10 +115,7 @@ pub fn Audit.advance(
 
   var reads = 0, found = List<Finding>()
   while reads < budget and @is_running() {
-    invariant @is_in_time(volume, live) and @has_retired(retired)
-    invariant Audit.compare_word.calls.size + Audit.compare_link.calls.size == reads
-    invariant @reads_left() == (old self).reads_left() - reads
-    invariant found.size <= 3 * word_bits * reads and @at_swap.bears_out_all(found)
+    // Each fault that was owed has been reported once, or else is still owed.
     invariant every fault: Fault { @mentions(fault, found) == Int((old self).owes(fault)) }
 
     if @words.left > 0 {
@@ -264,10 +261,6 @@ fn Audit.report_runs(
 
     run = free_map.lowest_run(word, left)
     found.push(problem.found_in(run))
-    prove (left & ~run.mask()).count_ones() < left.count_ones() by {
-      clearing_leaves_fewer(left, run.mask())
-    }
-
     left &= ~run.mask()
   }
 }

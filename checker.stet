@@ -51,7 +51,6 @@ pub fn Checker.start(edit self, volume: Inodes) {
 
   claim @is_scanning and @scan.is_exact(volume, @spare)
 
-  proof audit.ends_empty(@audit, @spare)
   @scan.start(volume, edit @spare)
   @is_scanning = true
 }

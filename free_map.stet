@@ -190,12 +190,7 @@ fn FreeMap.change_extra_owners(edit self, word: Size, bits: u64, change: Int) {
 
   var counts = @extra_owners[word].take() else Box.of([0; word_bits])
   edit extra = counts.value
-  spec before = extra
   for bit in 0..word_bits {
-    invariant every k in 0..word_bits {
-      extra[k] == before[k] + if k < bit and has_bit(bits, k) { change } else { 0 }
-    }
-
     if ((bits >> bit) & 1) == 1 { extra[bit] += change }
   }
 

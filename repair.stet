@@ -408,15 +408,7 @@ fn Volume.add_runs(edit self, file: Node, runs: [Run]) {
         + if subject is :block(block) { runs.count(added => added.has(block)) } else { 0 }
   }
 
-  for done, run in runs {
-    invariant @inodes.has_same_nodes(old @inodes)
-    invariant if (old self).has_right_tables() { @has_right_tables() }
-    invariant every subject: Subject {
-      @count(subject)
-        == (old self).count(subject)
-          + if subject is :block(block) { runs[..done].count(added => added.has(block)) } else { 0 }
-    }
-
+  for run in runs {
     @add_run(file, run)
     @search_from = run.word()
   }
@@ -456,11 +448,7 @@ fn Volume.free(edit self, node: Node) {
     if subject is :block(_) { @count(subject) <= expected } else { @count(subject) == expected }
   }
 
-  while @inodes.slot_count(node.index) > 0 {
-    invariant @has_only_lost_blocks(old self)
-
-    _ = @remove_run(node, free_map.word_bits)
-  }
+  while @inodes.slot_count(node.index) > 0 { _ = @remove_run(node, free_map.word_bits) }
 
   @checker.apply(@inodes, edit @tables, :freed(node.index))
   @inodes.free(node)

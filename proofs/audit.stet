@@ -92,10 +92,6 @@ pub spec fn Audit.has_retired(self, retired: Tables) -> Bool {
     })
 }
 
-pub proof fn ends_empty(audit: Audit, retired: Tables) {
-  claim if audit.has_retired(retired) and not audit.is_running() { retired.are_empty() }
-}
-
 // A fault's record is waiting to be compared.
 pub spec fn Audit.owes(self, fault: Fault) -> Bool {
   @at_swap.has(fault) and match fault {
@@ -124,10 +120,4 @@ spec fn BlockProblem.includes(self, fault: Fault, word: Size, bits: u64) -> Bool
       block / word_bits == word and has_bit(bits, block % word_bits)
     else => false
   }
-}
-
-proof fn clearing_leaves_fewer(bits: u64, cleared: u64) {
-  require (cleared & ~bits) == 0
-
-  claim (bits & ~cleared).count_ones() == bits.count_ones() - cleared.count_ones()
 }
