@@ -56,7 +56,7 @@ Whatever calls come in between, a whole check takes at most:
 The volume's calls trust its tables, so damage can lose data until the swap. The last three findings report the harm that still shows at the swap. A check doesn't look at bytes, so **a clean report doesn't mean that no receipt was overwritten**: if one of a block's two files let go of it before the swap, the block is at most reported as `:marked_free`. The checker itself trusts the directories and the files' block lists.
 
 ## Speed
-`stet build bench/main.stet -o tmp/bench && tmp/bench 10000000` checks ten million receipts. On a four-core test machine that took 42 million reads, in 0.2 to 0.4 s. A step of 256 reads typically took 1 to 2 µs, and 99.9% took under 15 µs. The checker's tables are allocated with the volume: 24 bytes for each inode and 24 for every 64 blocks. None of them grows. A record that the report saves takes a few dozen bytes more until its turn, and a word with a shared block takes 512.
+`stet build bench/main.stet -o tmp/bench && tmp/bench 10000000` checks ten million receipts. On a four-core test machine that took 42 million reads, in about 0.6 s. A step of 256 reads typically took 2 to 4 µs, 99.9% took under 50 µs, and the longest took about 2 ms. The checker's tables are allocated with the volume: 24 bytes for each inode and 24 for every 64 blocks. None of them grows. A record that the report saves takes a few dozen bytes more until its turn, and a word with a shared block takes 512.
 
 ## What's proved
 These hold for any order of calls, faults and steps. They're claims on `Volume`, `start_check` and `step` in repair.stet, so a call that's added later has to keep them too. They compare the tables with a plain count of the records (counting.stet), and the findings with what that count says is wrong (truth.stet).
