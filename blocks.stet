@@ -1,11 +1,29 @@
 // The bytes in the volume's blocks. A check never touches them.
+//
+// A damaged free map can give a block to several owners, who then write over each other. So each
+// block remembers who wrote to it last, and is copied for that owner before another one writes. An
+// owner's own writes go to its copy too, so its bytes are right just if the block agrees with that.
 
-import ./inodes { File }
+import ./free_map { Run }
+import ./inodes { File, Inodes, Owner, Place }
 
-pub type Blocks { block_size: Size, bytes: List<u8> } where block_size >= 1
+pub type Blocks {
+  block_size: Size,
+  bytes: List<u8>,
+
+  // The run that each block was last written through, which may have let go of it since.
+  last_writers: List<Place?>,
+
+  // What an owner's block would hold if no other had written to it. A healthy volume needs none.
+  pub readonly originals: Map<Owner, List<u8>> = Map(),
+} where block_size >= 1
 
 pub fn Blocks.new(block_count: Size, block_size: Size) -> Blocks {
-  Blocks { block_size, bytes: List.filled(block_count * block_size, u8(0)) }
+  Blocks {
+    block_size,
+    bytes: List.filled(block_count * block_size, u8(0)),
+    last_writers: List.filled(block_count, none),
+  }
 }
 
 pub fn Blocks.needed_for(self, size: Size) -> Size { size.ceil_div(@block_size) }
@@ -21,21 +39,75 @@ pub fn Blocks.read(self, file: File) -> List<u8> {
   contents
 }
 
+// Says whether any of a file's bytes differs from what was written to it.
+pub fn Blocks.is_overwritten(self, inode: Size, file: File) -> Bool {
+  if @originals.is_empty() { return false }
+
+  var left = file.size
+  for slot, run in file.runs {
+    for block in Int(run.first)..run.end() {
+      used = min(left, @block_size)
+      left -= used
+      original = @originals.get(Owner { place: Place { inode, slot }, block }) else continue
+      if @contents(block)[..used] != original[..used] { return true }
+    }
+  }
+
+  false
+}
+
 // Returns the bytes that come after a file's whole blocks, given its last block and its size.
 pub fn Blocks.read_tail(self, block: Size, size: Size) -> List<u8> {
   @bytes[@block_size * block..].first_items(size % @block_size)
 }
 
+// Puts those bytes in a new block. Their original comes too, so that wrong ones stay wrong.
+pub fn Blocks.write_tail(
+  edit self,
+  volume: Inodes,
+  owner: Owner,
+  tail: [u8],
+  take original: List<u8>?,
+) {
+  @write(volume, owner, 0, tail)
+  if take original is some(bytes) { @originals[owner] = bytes }
+}
+
 // Writes the last bytes of a file that has already grown to hold them. It works backward, so that
-// it visits only the runs that it writes to.
-pub fn Blocks.write_end(edit self, file: File, bytes: [u8]) {
-  var left = bytes.size, unused = @needed_for(file.size) * @block_size - file.size
-  for run in reverse file.runs {
-    if left == 0 { break }
-    end = @block_size * run.end() - unused
-    count = min(left, end - @block_size * run.first)
-    @bytes[end - count..end].copy_from(bytes[left - count..left])
-    left -= count
-    unused = 0
+// it visits only the blocks that it writes to.
+pub fn Blocks.write_end(edit self, volume: Inodes, inode: Size, bytes: [u8]) {
+  :file(file) = volume.all[inode] else panic("callers look the file up")
+  var left = bytes.size, end = file.size - (@needed_for(file.size) - 1) * @block_size
+  for slot, run in reverse file.runs {
+    for block in reverse Int(run.first)..run.end() {
+      if left == 0 { return }
+      count = min(left, end)
+      owner = Owner { place: Place { inode, slot }, block }
+      @write(volume, owner, end - count, bytes[left - count..left])
+      left -= count
+      end = @block_size
+    }
   }
+}
+
+// Drops the originals of blocks that a file has let go of.
+pub fn Blocks.release(edit self, place: Place, run: Run) {
+  if @originals.is_empty() { return }
+  for block in Int(run.first)..run.end() { @originals.swap_remove(Owner { place, block }) }
+}
+
+fn Blocks.contents(self, block: Size) -> [u8] { @bytes[@block_size * block..][..@block_size] }
+
+fn Blocks.write(edit self, volume: Inodes, owner: Owner, at: Size, bytes: [u8]) {
+  block = owner.block
+  if @last_writers[block] is some(place) and place != owner.place {
+    other = Owner { place, block }
+    if volume.has_owner(other) and not @originals.has(other) {
+      @originals[other] = copy @contents(block)
+    }
+  }
+
+  @last_writers[block] = owner.place
+  @bytes[@block_size * block + at..][..bytes.size].copy_from(bytes)
+  if edit @originals.get(owner) is some(original) { original[at..][..bytes.size].copy_from(bytes) }
 }

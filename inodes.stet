@@ -48,6 +48,9 @@ pub type Record = name(Size) | dead_name | run(Run)
 
 pub data Place { inode: Size, slot: Size }
 
+// A block, as part of the run at a place. A file that was given one block twice is two owners.
+pub data Owner { place: Place, block: Size }
+
 // A name was removed from `gap`, and the one at `last` moved there, unless that's the same place.
 pub data Removal { gap: Place, removed: Record, last: Place, moved: Record }
 
@@ -64,6 +67,7 @@ pub type Refusal =
   | no_space
   | past_end
   | check_running
+  | overwritten
 
 pub Refusal is Shown {
   fn text(self) -> Text {
@@ -80,6 +84,7 @@ pub Refusal is Shown {
       :no_space => "the volume has too few free blocks"
       :past_end => "the file is shorter than that"
       :check_running => "a check is already running"
+      :overwritten => "some of the file's bytes were overwritten"
     }
   }
 }
@@ -244,6 +249,18 @@ pub fn Inodes.record(self, place: Place) -> Record? {
       @name_of(directory.entries.value_at(place.slot))
     }
   }
+}
+
+pub fn Inodes.has_owner(self, owner: Owner) -> Bool {
+  :file(file) = @all[owner.place.inode] else return false
+  file.runs.get(owner.place.slot) is some(run) and run.first <= owner.block < run.end()
+}
+
+// Returns the owner of a file's last block.
+pub fn Inodes.last_owner(self, inode: Size) -> Owner {
+  :file(file) = @all[inode] else panic("callers look the file up")
+  slot = file.runs.size - 1
+  Owner { place: Place { inode, slot }, block: file.runs[slot].end() - 1 }
 }
 
 pub fn Inodes.name_of(self, node: Node) -> Record {

@@ -10,7 +10,7 @@ import ./checker { Checker }
 import ./counting { Subject, everywhere, weight }
 import ./findings
 import ./free_map { FreeMap }
-import ./inodes { Directory, File, Inode, Inodes, Place, Removal }
+import ./inodes { Directory, File, Inode, Inodes, Owner, Place, Removal }
 import ./scan { Scan }
 import ./tables { Tables }
 import ./truth { Fault, Snapshot }
@@ -137,7 +137,16 @@ pub fn Volume.free_blocks(self) -> Int { @tables.free_map.free_count }
 
 pub fn Volume.size(self, file: Node) -> Size fails Refusal { @inodes.file(file).size }
 
-pub fn Volume.read(self, file: Node) -> List<u8> fails Refusal { @blocks.read(@inodes.file(file)) }
+// Returns exactly the bytes that were appended and not truncated away, or fails with :overwritten.
+pub fn Volume.read(self, file: Node) -> List<u8> fails Refusal {
+  if @blocks.is_overwritten(file.index, @inodes.file(file)) { fail Refusal.overwritten }
+  @read_unverified(file)
+}
+
+// Returns a file's bytes as they now lie, even if they're wrong, to recover what's left of it.
+pub fn Volume.read_unverified(self, file: Node) -> List<u8> fails Refusal {
+  @blocks.read(@inodes.file(file))
+}
 
 pub fn Volume.create_file(edit self, directory: Node, name: Str) -> Node fails Refusal {
   @create(directory, name, :file(File {}))
@@ -212,12 +221,16 @@ pub fn Volume.append(edit self, file: Node, bytes: [u8]) fails Refusal {
   moved = @shared_tail(@inodes.file(file))
   needed = @blocks.needed_for(size + bytes.size) - @blocks.needed_for(size - moved.size)
   runs = @tables.free_map.find_space(needed, @search_from) else fail Refusal.no_space
-  if not moved.is_empty() { _ = @remove_run(file, 1) }
-  prove if (old self).is_healthy() { identical(self, old self) }
-  @add_runs(file, runs)
+  if moved.is_empty() {
+    @add_runs(file, runs)
+  } else {
+    @move_tail(file, moved, runs[0])
+    @add_runs(file, runs[1..])
+  }
+
   prove if (old self).is_healthy() { counting.is_unharmed(@inodes) }
   @inodes.set_size(file.index, size + bytes.size)
-  @blocks.write_end(@inodes.file(file), if moved.is_empty() { bytes } else { moved + bytes })
+  @blocks.write_end(@inodes, file.index, bytes)
 }
 
 // Keeps the first `size` bytes of a file.
@@ -358,6 +371,15 @@ fn Volume.shared_tail(self, file: File) -> List<u8> {
   if @tables.free_map.is_shared(block) { @blocks.read_tail(block, file.size) } else { [] }
 }
 
+// Gives a file a run in place of its last block, and moves its `tail` from there to the run's
+// start.
+fn Volume.move_tail(edit self, file: Node, tail: [u8], run: Run) {
+  original = copy @blocks.originals.get(@inodes.last_owner(file.index))
+  _ = @remove_run(file, 1)
+  owner = Owner { place: @add_run(file, run), block: run.first }
+  @blocks.write_tail(@inodes, owner, tail, original)
+}
+
 fn Volume.add_entry(edit self, directory: Node, name: Str, node: Node) {
   proved require node.index != 0 and @inodes.has(node)
 
@@ -409,12 +431,12 @@ fn Volume.add_runs(edit self, file: Node, runs: [Run]) {
   }
 
   for run in runs {
-    @add_run(file, run)
+    _ = @add_run(file, run)
     @search_from = run.word()
   }
 }
 
-fn Volume.add_run(edit self, file: Node, run: Run) {
+fn Volume.add_run(edit self, file: Node, run: Run) -> Place {
   claim @inodes.has_same_nodes(old @inodes)
   claim every subject: Subject {
     @count(subject) == (old self).count(subject) + weight(:run(run), subject)
@@ -423,6 +445,7 @@ fn Volume.add_run(edit self, file: Node, run: Run) {
   @checker.before_growth(@inodes, file.index)
   place = @inodes.push_run(file.index, run)
   @checker.apply(@inodes, edit @tables, :added(place, :run(run)))
+  place
 }
 
 // Lets go of at most `limit` blocks from the end of a file, and returns them.
@@ -431,6 +454,7 @@ fn Volume.remove_run(edit self, file: Node, limit: Size) -> Run {
 
   (place, run) = @inodes.pop_run(file.index, limit)
   @checker.apply(@inodes, edit @tables, :removed(place, :run(run)))
+  @blocks.release(place, run)
   run
 }
 

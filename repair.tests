@@ -140,7 +140,8 @@ test "a block that's wrongly marked free is overwritten" {
   volume.append(file, "KES 500")
   volume.damage(:flip_block(1))
   volume.append(volume.create_file(root, "b"), "9")
-  expect volume.read(file) == "KES 900".bytes
+  expect volume.read_unverified(file) == "KES 900".bytes
+  expect volume.read(file) fails :overwritten
 }
 
 test "an append is refused whole if either the total or the bits are short" {

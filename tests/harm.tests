@@ -8,7 +8,12 @@ import ./recount
 // Returns the bytes of every file, named or not.
 fn contents(volume: Volume) -> Map<Node, List<u8>> {
   (_, files, _) = calls.nodes(volume)
-  Map.of(files, file => (file, volume.read(file)))
+  Map.of(files, file => (file, volume.read_unverified(file)))
+}
+
+fn is_refused(volume: Volume, file: Node) -> Bool {
+  _ = volume.read(file) catch refusal { return refusal is :overwritten }
+  false
 }
 
 test "after the swap, a call harms no file and changes only the bytes that it's asked to" (
@@ -27,6 +32,7 @@ test "after the swap, a call harms no file and changes only the bytes that it's 
 
   for _ in 0..60 {
     var expected = contents(volume)
+    refused = expected.keys().filter(file => is_refused(volume, file))
     before = recount.recount(volume)
     call = calls.random_call(edit rng, volume)
     if calls.make(edit volume, call) is none {
@@ -35,7 +41,11 @@ test "after the swap, a call harms no file and changes only the bytes that it's 
     }
 
     if rng.chance(0.3) { _ = volume.step(1) }
-    for file, bytes in contents(volume) { expect bytes == (expected.get(file) else []) }
+    for file, bytes in contents(volume) {
+      expect bytes == (expected.get(file) else [])
+      expect refused.has(file) or not is_refused(volume, file)
+    }
+
     after = recount.recount(volume)
     expect after.dead_names <= before.dead_names
     for block, owners in after.owners { expect owners <= max(before.owners[block], 1) }

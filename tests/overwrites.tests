@@ -1,6 +1,6 @@
 // A receipt that was overwritten is never passed off as a good one.
 
-import ../repair { Geometry, Node, Volume, root }
+import ../repair { Geometry, Node, Refusal, Volume, root }
 
 // Returns a new volume, and its empty files a and b.
 fn two_files(block_count: Int = 4) -> (Volume, Node, Node) {
@@ -31,10 +31,82 @@ fn check(edit volume: Volume) -> List<Text> {
 
 test "an overwritten receipt is refused, even once no check can see the clash" {
   var (volume, a, b) = clash()
-  expect volume.read(a) fails _
+  expect volume.read(a) fails :overwritten
   expect volume.read(b).utf8() == "KES 900"
 
   volume.remove(root, "b")
   expect check(edit volume) == ["block 0: in use but marked free, now marked used"]
-  expect volume.read(a) fails _
+  expect volume.read(a) fails :overwritten
+  expect volume.read_unverified(a).utf8() == "KES 900"
+}
+
+expect "{Refusal.overwritten}" == "some of the file's bytes were overwritten"
+
+test "wrong bytes stay refused through a move, until they're truncated away" {
+  var (volume, a, b) = clash()
+  _ = check(edit volume)
+  volume.append(a, "0")
+  expect check(edit volume).is_empty() and volume.read(b).utf8() == "KES 900"
+  expect volume.read(a) fails :overwritten
+  expect volume.read_unverified(a).utf8() == "KES 9000"
+
+  volume.truncate(a, 5)
+  expect volume.read(a) fails :overwritten
+  volume.truncate(a, 0)
+  volume.append(a, "KES 500")
+  expect volume.read(a).utf8() == "KES 500"
+}
+
+test "two files that write over each other are both refused" {
+  var (volume, a, b) = two_files()
+  volume.append(a, "KES 5")
+  volume.damage(:flip_block(0))
+  volume.append(b, "KES 900")
+  volume.append(a, "55")
+  for file in [a, b] {
+    expect volume.read(file) fails :overwritten
+    expect volume.read_unverified(file).utf8() == "KES 955"
+  }
+}
+
+test "a file that writes over itself is refused" {
+  var (volume, a, _) = two_files()
+  volume.append(a, "KES 500;")
+  volume.damage(:flip_block(0))
+  volume.append(a, "KES 900;")
+  expect volume.read(a) fails :overwritten
+  expect volume.read_unverified(a).utf8() == "KES 900;KES 900;"
+}
+
+test "a file reads again once the block that was written over is truncated away" {
+  var (volume, a, b) = two_files()
+  volume.append(a, "KES 100;KES 200;KES 300;")
+  volume.damage(:flip_block(1))
+  volume.append(b, "KES 900")
+  expect volume.read(a) fails :overwritten
+  expect volume.read(b).utf8() == "KES 900"
+
+  volume.truncate(a, 16)
+  expect volume.read(a) fails :overwritten
+  expect volume.read(b).utf8() == "KES 900"
+
+  volume.truncate(a, 8)
+  expect volume.read(a).utf8() == "KES 100;" and volume.read(b).utf8() == "KES 900"
+}
+
+test "wrong tables alone don't get a read refused" {
+  var (volume, a, b) = two_files()
+  volume.append(a, "KES 500")
+  volume.damage(:flip_block(0))
+  expect volume.read(a).utf8() == "KES 500"
+  _ = check(edit volume)
+  volume.append(b, "KES 900")
+  expect volume.read(a).utf8() == "KES 500" and volume.read(b).utf8() == "KES 900"
+}
+
+test "an unverified read still needs a file" {
+  var (volume, a, _) = clash()
+  volume.remove(root, "a")
+  expect volume.read_unverified(a) fails :gone
+  expect volume.read_unverified(root) fails :not_a_file
 }

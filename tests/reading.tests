@@ -37,12 +37,20 @@ fn Ledger.note_write(edit self, volume: Volume, writer: Node, position: Size, bl
 }
 
 fn Entry.expect_of(self, volume: Volume, file: Node) {
-  bytes = volume.read(file) catch _ {
-    expect @written_over.has(true)
+  bytes = volume.read(file) catch :overwritten {
+    expect @written_over.has(true) and volume.read_unverified(file) != @bytes
     return
   }
 
   expect bytes == @bytes
+}
+
+// An original is kept only for a file that was written over, and only while it has the block.
+fn Ledger.expect_no_leak(self, volume: Volume) {
+  for owner, _ in volume.blocks.originals {
+    file = volume.inodes.node_at(owner.place.inode)
+    expect volume.inodes.has_owner(owner) and @entries[file].written_over.has(true)
+  }
 }
 
 // Most calls change a file by a few bytes. Most bytes are 0, so an overwrite may change nothing.
@@ -74,5 +82,6 @@ test "a read gives what was written, unless another owner wrote over it" (seed: 
     call = draw_call(edit rng, volume)
     if calls.make(edit volume, call) is none { ledger.note(volume, call) }
     for file, entry in ledger.entries { entry.expect_of(volume, file) }
+    ledger.expect_no_leak(volume)
   }
 }
