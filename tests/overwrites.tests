@@ -110,3 +110,34 @@ test "an unverified read still needs a file" {
   expect volume.read_unverified(a) fails :gone
   expect volume.read_unverified(root) fails :not_a_file
 }
+
+test "a file that was written over reads whenever all its bytes are right" {
+  var (volume, a, b) = clash()
+  volume.truncate(b, 4)
+  volume.append(b, "500;")
+  expect volume.read(a).utf8() == "KES 500" and volume.read(b).utf8() == "KES 500;"
+
+  volume.truncate(b, 6)
+  volume.append(b, "1")
+  expect volume.read(a) fails :overwritten
+  volume.truncate(a, 6)
+  expect volume.read(a).utf8() == "KES 50"
+}
+
+test "an append that's given its own file's last block is refused on reading" {
+  var (volume, a, _) = two_files()
+  volume.append(a, "KES 5")
+  volume.damage(:flip_block(0))
+  volume.append(a, "00;KES 599;")
+  expect volume.read(a) fails :overwritten
+  expect volume.read_unverified(a).utf8() == "KES 500;KES 500;"
+}
+
+test "a new file that takes an overwritten one's inode and block reads" {
+  var (volume, a, b) = clash()
+  volume.remove(root, "a")
+  c = volume.create_file(root, "c")
+  volume.append(c, "KES 7")
+  expect c.index == a.index and volume.read(c).utf8() == "KES 7"
+  expect volume.read(b) fails :overwritten
+}
