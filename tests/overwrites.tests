@@ -141,3 +141,14 @@ test "a new file that takes an overwritten one's inode and block reads" {
   expect c.index == a.index and volume.read(c).utf8() == "KES 7"
   expect volume.read(b) fails :overwritten
 }
+
+test "a file that fills its shared block isn't moved, so an append needs no spare block" {
+  var (volume, a, b) = two_files(block_count: 2)
+  volume.append(a, "KES 500;")
+  volume.damage(:flip_block(0))
+  volume.append(b, "KES 900;")
+  _ = check(edit volume)
+  volume.append(b, "x")
+  expect volume.read(b).utf8() == "KES 900;x" and volume.free_blocks() == 0
+  expect check(edit volume) == ["block 0: given out more than once, so data was overwritten"]
+}
