@@ -1,12 +1,7 @@
 # Notes
 
 ## Open questions about the spec
-- **What should happen to a file that no name leads to?** A link count that was too high keeps a file after its last name is removed. The spec doesn't say whether to free it. It may be a receipt, so a check keeps it and reports it, and the operator gives it a name or discards it.
-- **Should the tables go in before or after the mismatches are reported?** They go in first, as soon as the scan ends, because a wrong table can destroy receipts for as long as it's in use. There's no check that only reports.
-- **Should a check say which receipts were overwritten?** It reports shared blocks, but no call says which files have them. And if one of the two files is removed before the swap, the other keeps its wrong bytes, and every finding says "corrected". Naming the files would take an owner for each block, and seeing every overwrite would take checksums.
-- **Should calls go on trusting the tables during a scan?** They do, so until the swap a wrong table can still overwrite a receipt, and `remove` or `discard` can free one that has a name. Frees could wait for the swap, but then a check would change how calls go on a healthy volume that's nearly full.
-- **Should a node from another volume be refused?** One from another volume, or made in a copy, is either gone here or taken for the node that has its inode and generation, so a caller who mixes up two volumes can write to the wrong receipt. Refusing it would need an id for each volume, from the caller or from a source of randomness.
-- **Does the simulated volume have to survive a restart?** It doesn't: it lives in memory, and so does a check's progress.
+- **Should an overwritten receipt be given back?** To refuse just the wrong reads, the volume keeps a copy of each block that another owner writes over. So a call could return the receipt as it was written. None does, since the ticket asks for a refusal and for the bytes as they lie.
 
 ## Rules that must always hold
 1. A healthy volume never draws a complaint, however calls interleave with the scan.
@@ -16,8 +11,19 @@
 5. A step never holds up callers for more reads than it was allowed, and a check ends within a number of reads that's fixed when it starts, whatever calls are made.
 6. A check never changes a name or a byte of a receipt, and on a healthy volume every call goes as it would without one.
 7. Once the tables have been swapped, earlier damage does no more harm to any file.
+8. A read that succeeds gives exactly what was written to that file, whatever the damage.
+9. A file whose blocks no other owner has written to always reads. Wrong bytes that were moved to a new block still count as written over.
 
 ## Other rules
+The owner has settled these six.
+- An orphan is kept and reported, since it may be a receipt.
+- The tables go in before the report. There's no check that only reports.
+- A check doesn't look at bytes. `read` is what tells whether a receipt was overwritten.
+- Calls go on trusting the tables during a scan, since the tills can't wait for it.
+- Using a node with another volume is the caller's mistake, and isn't refused.
+- The volume lives in memory, and so does a check's progress.
+
+The rest are this package's choices.
 - A link count is the number of names that lead to a node, so a directory's is 1. There are no `.` and `..` entries, and the root's one name is implied.
 - A name can be any text. Calls take a directory and a name, and not a path.
 - Removing an empty directory frees it, whatever its count says. A file is freed only when a removal takes its count to exactly 0, so a count that's too low can go negative.
