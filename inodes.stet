@@ -1,6 +1,8 @@
 // The volume's primary records: its files and directories. The link counts and the free map can
 // both be worked out from these, so a check trusts them and only reads them.
 
+part proofs/inodes
+
 import ./counting { Region, Subject, count }
 import ./free_map { Run }
 
@@ -21,6 +23,8 @@ pub data File { size: Size = 0, runs: List<Run> = [] }
 
 // Adds blocks at the end, as part of the last run if they follow on from it.
 fn File.push_run(edit self, run: Run) {
+  claim @extends(old self, @runs.size - 1, run) by { start_alike(old @runs, @runs, @runs.size - 1) }
+
   if edit @runs.last() is some(last) and last.word() == run.word() and last.end() == run.first {
     last = Run { first: last.first, count: last.count + run.count }
   } else {
@@ -31,6 +35,10 @@ fn File.push_run(edit self, run: Run) {
 // Takes at most `limit` blocks off the end of the last run, and returns them.
 fn File.pop_run(edit self, limit: Size) -> Run {
   require limit >= 1
+
+  claim (old self).extends(self, old @runs.size - 1, result) by {
+    start_alike(old @runs, @runs, old @runs.size - 1)
+  }
 
   last = @runs.pop() else panic("a file has enough blocks for its size")
   if last.count <= limit { return last }
@@ -115,6 +123,9 @@ pub type Inodes {
     }
   }
   claim every method except [add_entry, push_run] { @has_not_grown(old self) }
+  claim every method except [allocate, free, push_run, pop_run, set_size] {
+    @has_same_files(old self)
+  }
 
 spec fn entry_in(inode: Inode, slot: Int) -> Node? {
   :directory(directory) = inode else return none
@@ -252,6 +263,8 @@ pub fn Inodes.record(self, place: Place) -> Record? {
 }
 
 pub fn Inodes.has_owner(self, owner: Owner) -> Bool {
+  claim result == (@position(owner) is not none)
+
   :file(file) = @all[owner.place.inode] else return false
   file.runs.get(owner.place.slot) is some(run) and run.first <= owner.block < run.end()
 }
@@ -293,6 +306,7 @@ pub fn Inodes.allocate(edit self, take inode: Inode) -> Node {
   claim if succeeds {
     (old self).is_vacant(result.index)
       and @has(result)
+      and @has_same_files_but(old self, result.index)
       and @has_same_counts(old self)
       and every other: Size { other == result.index or @has_same_node(old self, other) }
   }
@@ -323,6 +337,7 @@ pub fn Inodes.free(edit self, node: Node) {
   proved require node.index != 0 and @slots(node.index) == 0
 
   claim @all.size == old @all.size and @is_vacant(node.index) and @has_same_names(old self)
+  claim @has_same_files_but(old self, node.index)
   claim every other: Size { other == node.index or @has_same_node(old self, other) }
   claim every region: Region {
     every subject: Subject {
@@ -403,6 +418,8 @@ pub fn Inodes.set_parent(edit self, inode: Size, parent: Node) {
 
 // Adds blocks at the end of a file, and returns where they are.
 pub fn Inodes.push_run(edit self, inode: Size, run: Run) -> Place {
+  claim @has_same_files_but(old self, inode) and result.inode == inode
+  claim @file_at(inode).extends((old self).file_at(inode), result.slot, run)
   claim @grew_only_at(old self, inode)
   claim @has_same_nodes(old self)
   claim every region: Region {
@@ -421,6 +438,8 @@ pub fn Inodes.push_run(edit self, inode: Size, run: Run) -> Place {
 
 // Takes at most `limit` blocks off a file's last run, and returns them with where they were.
 pub fn Inodes.pop_run(edit self, inode: Size, limit: Size) -> (Place, Run) {
+  claim @has_same_files_but(old self, inode) and result.0.inode == inode
+  claim (old self).file_at(inode).extends(@file_at(inode), result.0.slot, result.1)
   claim @has_same_names(old self)
   claim @has_same_nodes(old self)
   claim every region: Region {
@@ -438,6 +457,8 @@ pub fn Inodes.pop_run(edit self, inode: Size, limit: Size) -> (Place, Run) {
 }
 
 pub fn Inodes.set_size(edit self, inode: Size, size: Size) {
+  claim @has_same_files_but(old self, inode)
+  claim @file_at(inode).size == size and @file_at(inode).runs == (old self).file_at(inode).runs
   claim @has_same_nodes(old self) and @has_same_counts(old self)
 
   :file(file) = edit @all[inode] else panic("callers look the file up")
