@@ -99,6 +99,9 @@ pub fn Blocks.is_overwritten(self, inode: Size, file: File) -> Bool {
 
 // Returns the bytes that come after a file's whole blocks, given its last block and its size.
 pub fn Blocks.read_tail(self, block: Size, size: Size) -> List<u8> {
+  claim result.is_empty() or result.size == size % @block_size
+  claim result.is_prefix_of(@lying(block))
+
   @bytes[@block_size * block..].first_items(size % @block_size)
 }
 
@@ -110,6 +113,14 @@ pub fn Blocks.write_tail(
   tail: [u8],
   take original: List<u8>?,
 ) {
+  claim if old original is some(bytes) {
+    @written(owner) == bytes
+  } else {
+    tail.is_prefix_of(@written(owner))
+  }
+
+  claim @remember_others(old self, volume, owner)
+
   @write(volume, owner, 0, tail)
   if take original is some(bytes) { @originals[owner] = bytes }
 }
@@ -120,11 +131,12 @@ pub fn Blocks.write_end(edit self, volume: Inodes, inode: Size, bytes: [u8]) {
   spec grown = volume.file_at(inode)
   spec start = grown.size - bytes.size
   claim @remember_all_but(old self, volume, inode)
-  claim if @fit(grown) and start >= 0 { @were_given(inode, grown, bytes, start) }
   claim every earlier: List<u8> {
     if @fit(grown) and earlier.size == start and (old self).were_given(inode, grown, earlier, 0) {
-      @were_given(inode, grown, earlier, 0)
+      @were_given(inode, grown, earlier + bytes, 0)
     }
+  } by {
+    writes_join(self, inode, grown, earlier, bytes)
   }
 
   :file(file) = volume.all[inode] else panic("callers look the file up")
@@ -193,11 +205,7 @@ fn Blocks.write(edit self, volume: Inodes, owner: Owner, at: Size, bytes: [u8]) 
     @written(owner)[n] == (old self).written(owner)[n]
   }
 
-  claim every other: Owner {
-    if other != owner and volume.position(other) is not none {
-      identical(@written(other), (old self).written(other))
-    }
-  }
+  claim @remember_others(old self, volume, owner)
 
   block = owner.block
   if @last_writers[block] is some(place) and place != owner.place {

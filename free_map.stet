@@ -205,6 +205,8 @@ pub fn FreeMap.find_space(self, needed: Size, start_word: Size) -> List<Run>? {
     every block: Size { runs.count(run => run.has(block)) <= Int(@is_free(block)) }
   }
 
+  claim if result is some(runs) { runs.sum(run => run.count) == needed }
+
   if needed == 0 { return List<Run>() }
   if needed > @free_count { return none }
 
@@ -213,6 +215,7 @@ pub fn FreeMap.find_space(self, needed: Size, start_word: Size) -> List<Run>? {
     invariant @words_between(start_word, word) == searched or searched == @used.size
     invariant searched == 0 or start_word < @used.size
     invariant searched > 0 or word == start_word
+    invariant runs.sum(run => run.count) + left == needed
     invariant every block: Size {
       is_passed = @words_between(start_word, block / word_bits) < searched
       runs.count(run => run.has(block)) <= Int(@is_free(block) and is_passed)
@@ -220,6 +223,7 @@ pub fn FreeMap.find_space(self, needed: Size, start_word: Size) -> List<Run>? {
 
     var free = @free_in(word)
     while free != 0 {
+      invariant runs.sum(run => run.count) + left == needed
       invariant every block: Size {
         is_passed = @words_between(start_word, block / word_bits) <= searched
         is_left = block / word_bits == word and has_bit(free, block % word_bits)

@@ -65,6 +65,29 @@ pub type Volume {
   claim every pub method except [damage] {
     if (old self).is_healthy() { @is_healthy() }
   }
+  // Whatever happens to a file's blocks, only its own appends and truncations count as written.
+  claim every pub method except [append, truncate] {
+    every node: Node { @remembers(old self, node) }
+  }
+
+// The volume knows these to be the bytes that were appended to a file and not truncated away.
+pub spec fn Volume.was_written(self, file: Node, bytes: [u8]) -> Bool {
+  found = @inodes.file_at(file.index)
+  @exists(file)
+    and not @is_directory(file)
+    and found.size == bytes.size
+    and @blocks.fit(found)
+    and @blocks.were_given(file.index, found, bytes, 0)
+}
+
+// What had been written to a file is still known, unless the file is gone.
+pub spec fn Volume.remembers(self, before: Volume, file: Node) -> Bool {
+  opaque
+
+  every bytes: List<u8> {
+    if before.was_written(file, bytes) and @exists(file) { @was_written(file, bytes) }
+  }
+}
 
 // The live tables equal a plain count of all the names and runs.
 pub spec fn Volume.has_right_tables(self) -> Bool { @tables.match_records(@inodes, everywhere()) }
@@ -139,6 +162,17 @@ pub fn Volume.size(self, file: Node) -> Size fails Refusal { @inodes.file(file).
 
 // Returns exactly the bytes that were appended and not truncated away, or fails with :overwritten.
 pub fn Volume.read(self, file: Node) -> List<u8> fails Refusal {
+  // It never gives wrong bytes, and never refuses right ones.
+  claim every bytes: List<u8> {
+    if @was_written(file, bytes) and succeeds { result == bytes }
+  }
+
+  claim every bytes: List<u8> {
+    if @read_unverified(file) returns lying {
+      if @was_written(file, bytes) and fails { fails :overwritten and lying != bytes }
+    }
+  }
+
   if @blocks.is_overwritten(file.index, @inodes.file(file)) { fail Refusal.overwritten }
   @read_unverified(file)
 }
@@ -149,6 +183,8 @@ pub fn Volume.read_unverified(self, file: Node) -> List<u8> fails Refusal {
 }
 
 pub fn Volume.create_file(edit self, directory: Node, name: Str) -> Node fails Refusal {
+  claim if succeeds { @was_written(result, []) }
+
   @create(directory, name, :file(File {}))
 }
 
@@ -215,6 +251,11 @@ pub fn Volume.rename(edit self, from: Node, name: Str, to: Node, new_name: Str) 
 
 // A shared block is never written to, so a file that ends partway through one moves to a new block.
 pub fn Volume.append(edit self, file: Node, bytes: [u8]) fails Refusal {
+  claim every other: Node { other == file or @remembers(old self, other) }
+  claim every earlier: List<u8> {
+    if succeeds and (old self).was_written(file, earlier) { @was_written(file, earlier + bytes) }
+  }
+
   size = @size(file)
   if bytes.is_empty() { return }
 
@@ -229,16 +270,38 @@ pub fn Volume.append(edit self, file: Node, bytes: [u8]) fails Refusal {
   }
 
   prove if (old self).is_healthy() { counting.is_unharmed(@inodes) }
-  @inodes.set_size(file.index, size + bytes.size)
-  @blocks.write_end(@inodes, file.index, bytes)
+  prove @keeps_files_but(old self, file.index) and @inodes.has_same_nodes(old @inodes)
+  prove @file_at(file).block_count() - (old self).file_at(file).block_count()
+    == @blocks.needed_for(size + bytes.size) - @blocks.needed_for(size)
+  prove every earlier: List<u8> {
+    if (old self).was_written(file, earlier) {
+      @blocks.were_given(file.index, @file_at(file), earlier, 0)
+    }
+  }
+
+  @write_end(file, bytes)
+  prove @keeps_files_but(old self, file.index) and @inodes.has_same_nodes(old @inodes)
+  proof others_are_remembered(old self, self, file)
 }
 
 // Keeps the first `size` bytes of a file.
 pub fn Volume.truncate(edit self, file: Node, size: Size) fails Refusal {
+  claim every other: Node { other == file or @remembers(old self, other) }
+  claim every earlier: List<u8> {
+    if succeeds and (old self).was_written(file, earlier) { @was_written(file, earlier[..size]) }
+  }
+
   if size > @size(file) { fail Refusal.past_end }
   var excess = @blocks.needed_for(@size(file)) - @blocks.needed_for(size)
   while excess > 0 {
     invariant if (old self).has_right_tables() { @has_right_tables() }
+    invariant @keeps_files_but(old self, file.index) and @inodes.has_same_nodes(old @inodes)
+    invariant (old self).file_at(file).starts_with(@file_at(file)) and excess >= 0
+    invariant if (old @blocks).fit((old self).file_at(file)) {
+      @file_at(file).block_count() == @blocks.needed_for(size) + excess
+    }
+
+    invariant @keeps_own_writes(old self, file)
 
     excess -= @remove_run(file, excess).count
   }
@@ -365,24 +428,110 @@ fn Volume.require_unused(self, directory: Node, name: Str) {
 // Returns the bytes that a file has in its last block, if that's shared and they don't fill it.
 fn Volume.shared_tail(self, file: File) -> List<u8> {
   claim if @is_healthy() { result.is_empty() }
+  claim result.size <= file.size
+    and @blocks.needed_for(file.size - result.size)
+      == @blocks.needed_for(file.size) - Int(not result.is_empty())
 
   last = file.runs.last() else return []
   block = last.end() - 1
   if @tables.free_map.is_shared(block) { @blocks.read_tail(block, file.size) } else { [] }
 }
 
-// Gives a file a run in place of its last block, and moves its `tail` from there to the run's
-// start.
+// Gives a file a run in place of its last block, whose bytes move to the start of that run.
 fn Volume.move_tail(edit self, file: Node, tail: [u8], run: Run) {
+  claim @keeps_files_but(old self, file.index) and @inodes.has_same_nodes(old @inodes)
+  claim @file_at(file).block_count() == (old self).file_at(file).block_count() - 1 + run.count
+  claim @file_at(file).size == (old self).file_at(file).size
+  spec is_tail = tail.size > 0 and tail == (old self).shared_tail((old self).file_at(file))
+  claim every earlier: List<u8> {
+    if (old self).was_written(file, earlier) and is_tail {
+      @blocks.were_given(file.index, @file_at(file), earlier, 0)
+    }
+  }
+
   original = copy @blocks.originals.get(@inodes.last_owner(file.index))
   _ = @remove_run(file, 1)
   owner = Owner { place: @add_run(file, run), block: run.first }
+  prove @keeps_files_but(old self, file.index)
+  prove every other: Owner {
+    other.place.inode == file.index or @inodes.position(other) == (old @inodes).position(other)
+  }
+
+  spec last = (old @inodes).last_owner(file.index)
+  spec position = (old self).file_at(file).block_count() - 1
+  prove (old @inodes).position(last) is some(found) and found == position
+  prove @inodes.position(owner) is some(found) and found == position
+  prove every other: Owner {
+    if other.place.inode == file.index and @inodes.position(other) is some(found) {
+      if found < position {
+        (old @inodes).position(other) == @inodes.position(other)
+          and identical(@blocks.written(other), (old @blocks).written(other))
+      } else {
+        found > position or other == owner
+      }
+    }
+  }
+
   @blocks.write_tail(@inodes, owner, tail, original)
+  prove if is_tail {
+    tail == (old @blocks).read_tail(last.block, (old self).file_at(file).size)
+  }
+
+  prove if is_tail {
+    every n in 0..min(tail.size, (old @blocks).written(last).size) {
+      n < @blocks.written(owner).size
+        and @blocks.written(owner)[n] == (old @blocks).written(last)[n]
+    }
+  }
+
+  prove every earlier: List<u8> {
+    if (old self).was_written(file, earlier) and is_tail {
+      @blocks.were_given(file.index, @file_at(file), earlier, 0)
+    }
+  } by {
+    blocks.tail_moves(
+      old @blocks,
+      @blocks,
+      (old self).file_at(file),
+      @file_at(file),
+      last,
+      owner,
+      earlier,
+    )
+  }
+}
+
+// Adds bytes to a file that already has the blocks for them.
+fn Volume.write_end(edit self, file: Node, bytes: [u8]) {
+  spec was = (old self).file_at(file)
+  claim if succeeds { @file_at(file).size == was.size + bytes.size }
+  claim @keeps_files_but(old self, file.index) and @inodes.has_same_nodes(old @inodes)
+  claim @inodes.has_same_counts(old @inodes)
+    and identical(@tables, old @tables)
+    and identical(@checker, old @checker)
+  claim every earlier: List<u8> {
+    if succeeds
+        and earlier.size == was.size
+        and was.block_count() == @blocks.needed_for(@file_at(file).size)
+        and (old @blocks).were_given(file.index, was, earlier, 0) {
+      @was_written(file, earlier + bytes)
+    }
+  }
+
+  @inodes.set_size(file.index, @size(file) + bytes.size)
+  prove every earlier: List<u8> {
+    if @blocks.were_given(file.index, was, earlier, 0) {
+      @blocks.were_given(file.index, @file_at(file), earlier, 0)
+    }
+  }
+
+  @blocks.write_end(@inodes, file.index, bytes)
 }
 
 fn Volume.add_entry(edit self, directory: Node, name: Str, node: Node) {
   proved require node.index != 0 and @inodes.has(node)
 
+  claim @keeps_files(old self)
   claim @inodes.has_same_nodes(old @inodes)
   claim every subject: Subject {
     @count(subject) == (old self).count(subject) + weight(:name(node.index), subject)
@@ -394,6 +543,7 @@ fn Volume.add_entry(edit self, directory: Node, name: Str, node: Node) {
 }
 
 fn Volume.remove_entry(edit self, directory: Node, name: Str) {
+  claim @keeps_files(old self)
   claim @inodes.has_same_nodes(old @inodes)
   claim @inodes.has_same_names_but(old @inodes, directory.index, name)
   claim if (old @inodes).named(directory.index, name) is some(node) {
@@ -423,6 +573,10 @@ fn Volume.move_entry(edit self, from: Node, name: Str, to: Node, new_name: Str, 
 }
 
 fn Volume.add_runs(edit self, file: Node, runs: [Run]) {
+  claim @inodes.has_same_files_but(old @inodes, file.index) and identical(@blocks, old @blocks)
+  claim @file_at(file).starts_with((old self).file_at(file))
+  claim @file_at(file).block_count()
+    == (old self).file_at(file).block_count() + runs.sum(added => added.count)
   claim @inodes.has_same_nodes(old @inodes)
   claim every subject: Subject {
     @count(subject)
@@ -437,6 +591,9 @@ fn Volume.add_runs(edit self, file: Node, runs: [Run]) {
 }
 
 fn Volume.add_run(edit self, file: Node, run: Run) -> Place {
+  claim @inodes.has_same_files_but(old @inodes, file.index) and identical(@blocks, old @blocks)
+  claim result.inode == file.index
+    and @file_at(file).extends((old self).file_at(file), result.slot, run)
   claim @inodes.has_same_nodes(old @inodes)
   claim every subject: Subject {
     @count(subject) == (old self).count(subject) + weight(:run(run), subject)
@@ -451,6 +608,9 @@ fn Volume.add_run(edit self, file: Node, run: Run) -> Place {
 // Lets go of at most `limit` blocks from the end of a file, and returns them.
 fn Volume.remove_run(edit self, file: Node, limit: Size) -> Run {
   claim @has_only_lost_blocks(old self)
+  claim @keeps_files_but(old self, file.index) and @keeps_own_writes(old self, file)
+  claim (old self).file_at(file).starts_with(@file_at(file)) and result.count <= limit
+  claim @file_at(file).block_count() == (old self).file_at(file).block_count() - result.count
 
   (place, run) = @inodes.pop_run(file.index, limit)
   @checker.apply(@inodes, edit @tables, :removed(place, :run(run)))
@@ -466,6 +626,7 @@ fn Volume.free(edit self, node: Node) {
     other == node.index or @inodes.has_same_node(old @inodes, other)
   }
 
+  claim @keeps_files_but(old self, node.index)
   claim @inodes.is_vacant(node.index) and @inodes.has_same_names(old @inodes)
   claim every subject: Subject {
     expected = counting.count_once_freed(old @inodes, node.index, everywhere(), subject)

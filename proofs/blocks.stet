@@ -58,7 +58,18 @@ spec fn Blocks.hold(self, file: File, bytes: [u8], end: Int) -> Bool {
 
 // A file has just enough blocks for its size.
 pub spec fn Blocks.fit(self, file: File) -> Bool {
+  claim result == (file.block_count() == @needed_for(file.size))
+
   @block_size * file.block_count() - @block_size < file.size <= @block_size * file.block_count()
+}
+
+// What every other owner wrote is still known.
+spec fn Blocks.remember_others(self, before: Blocks, volume: Inodes, owner: Owner) -> Bool {
+  every other: Owner {
+    if other != owner and volume.position(other) is not none {
+      identical(@written(other), before.written(other))
+    }
+  }
 }
 
 // What the owners in other inodes wrote is still known.
@@ -83,4 +94,51 @@ pub proof fn blocks_hold_one_list(store: Blocks, file: File, a: [u8], b: [u8]) {
     block = file.runs[slot].first + position - blocks_before(file.runs, slot)
     prove file.position(slot, block) is some(found) and found == position
   }
+}
+
+proof fn writes_join(store: Blocks, inode: Size, file: File, a: [u8], b: [u8]) {
+  require store.were_given(inode, file, a, 0) and store.were_given(inode, file, b, a.size)
+
+  claim store.were_given(inode, file, a + b, 0)
+}
+
+// A file's last bytes have gone from one owner to another, and its earlier blocks are as they were.
+pub proof fn tail_moves(
+  before: Blocks,
+  after: Blocks,
+  was: File,
+  now: File,
+  from: Owner,
+  to: Owner,
+  bytes: [u8],
+) {
+  spec inode = from.place.inode
+  spec last = was.block_count() - 1
+
+  require after.block_size == before.block_size and bytes.size % before.block_size > 0
+  require before.fit(was) and bytes.size == was.size and before.were_given(inode, was, bytes, 0)
+  require was.position(from.place.slot, from.block) is some(position) and position == last
+  require every n in 0..min(bytes.size % before.block_size, before.written(from).size) {
+    n < after.written(to).size and after.written(to)[n] == before.written(from)[n]
+  }
+
+  require every slot: Size {
+    every block: Size {
+      owner = Owner { place: Place { inode, slot }, block }
+      if now.position(slot, block) is some(position) {
+        if position < last {
+          was.position(slot, block) == now.position(slot, block)
+            and identical(after.written(owner), before.written(owner))
+        } else {
+          position > last or owner == to
+        }
+      }
+    }
+  }
+
+  claim after.were_given(inode, now, bytes, 0)
+
+  prove bytes.size == before.block_size * last + bytes.size % before.block_size
+  prove agree(before.written(from), before.block_size * last, before.block_size, bytes, 0)
+  prove agree(after.written(to), before.block_size * last, before.block_size, bytes, 0)
 }

@@ -53,6 +53,20 @@ pub spec fn File.extends(self, shorter: File, last: Int, run: Run) -> Bool {
     }
 }
 
+// Its first blocks are those of a shorter file, with the same owners.
+pub spec fn File.starts_with(self, shorter: File) -> Bool {
+  @size == shorter.size and every slot: Size {
+    every block: Size {
+      shorter.position(slot, block)
+        == if @position(slot, block) is some(position) and position < shorter.block_count() {
+          @position(slot, block)
+        } else {
+          none
+        }
+    }
+  }
+}
+
 pub proof fn runs_are_in_order(runs: [Run], a: Int, b: Int) {
   about blocks_before(runs, a), blocks_before(runs, b)
 

@@ -37,3 +37,31 @@ spec fn Volume.has_only_lost_blocks(self, before: Volume) -> Bool {
       }
     }
 }
+
+// Every other file has the blocks that it had, and what was written to them is still known.
+spec fn Volume.keeps_files_but(self, before: Volume, inode: Size) -> Bool {
+  @inodes.has_same_files_but(before.inodes, inode)
+    and @blocks.remember_all_but(before.blocks, before.inodes, inode)
+}
+
+spec fn Volume.keeps_files(self, before: Volume) -> Bool {
+  @inodes.has_same_files(before.inodes) and identical(@blocks, before.blocks)
+}
+
+spec fn Volume.file_at(self, node: Node) -> File { @inodes.file_at(node.index) }
+
+// What was written to the blocks that a file has now is still known.
+spec fn Volume.keeps_own_writes(self, before: Volume, file: Node) -> Bool {
+  every owner: Owner {
+    if owner.place.inode == file.index and @inodes.position(owner) is not none {
+      identical(@blocks.written(owner), before.blocks.written(owner))
+    }
+  }
+}
+
+proof fn others_are_remembered(before: Volume, after: Volume, file: Node) {
+  require after.keeps_files_but(before, file.index) and after.inodes.has_same_nodes(before.inodes)
+  require before.exists(file)
+
+  claim every other: Node { other == file or after.remembers(before, other) }
+}
