@@ -142,20 +142,11 @@ pub fn Blocks.write_end(edit self, volume: Inodes, inode: Size, bytes: [u8]) {
   :file(file) = volume.all[inode] else panic("callers look the file up")
   var left = bytes.size, end = file.size - (@needed_for(file.size) - 1) * @block_size
   for slot, run in reverse file.runs {
-    invariant @remember_all_but(old self, volume, inode)
-      and 0 <= left <= bytes.size
-      and 0 < end <= @block_size
     invariant if @fit(file) and left > 0 {
       start + left == @block_size * (blocks_before(file.runs, slot) - 1) + end
     }
 
-    invariant left == bytes.size or end == @block_size
     invariant if @fit(file) { @were_given(inode, file, bytes[left..], start + left) }
-    invariant every earlier: List<u8> {
-      if @fit(file) and earlier.size == start and (old self).were_given(inode, file, earlier, 0) {
-        @were_given(inode, file, earlier, 0)
-      }
-    }
 
     for block in reverse Int(run.first)..run.end() {
       invariant @remember_all_but(old self, volume, inode)

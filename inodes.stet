@@ -23,7 +23,7 @@ pub data File { size: Size = 0, runs: List<Run> = [] }
 
 // Adds blocks at the end, as part of the last run if they follow on from it.
 fn File.push_run(edit self, run: Run) {
-  claim @extends(old self, @runs.size - 1, run) by { start_alike(old @runs, @runs, @runs.size - 1) }
+  claim @extends(old self, @runs.size - 1, run)
 
   if edit @runs.last() is some(last) and last.word() == run.word() and last.end() == run.first {
     last = Run { first: last.first, count: last.count + run.count }
@@ -36,9 +36,7 @@ fn File.push_run(edit self, run: Run) {
 fn File.pop_run(edit self, limit: Size) -> Run {
   require limit >= 1
 
-  claim (old self).extends(self, old @runs.size - 1, result) by {
-    start_alike(old @runs, @runs, old @runs.size - 1)
-  }
+  claim (old self).extends(self, old @runs.size - 1, result)
 
   last = @runs.pop() else panic("a file has enough blocks for its size")
   if last.count <= limit { return last }

@@ -271,8 +271,6 @@ pub fn Volume.append(edit self, file: Node, bytes: [u8]) fails Refusal {
 
   prove if (old self).is_healthy() { counting.is_unharmed(@inodes) }
   prove @keeps_files_but(old self, file.index) and @inodes.has_same_nodes(old @inodes)
-  prove @file_at(file).block_count() - (old self).file_at(file).block_count()
-    == @blocks.needed_for(size + bytes.size) - @blocks.needed_for(size)
   prove every earlier: List<u8> {
     if (old self).was_written(file, earlier) {
       @blocks.were_given(file.index, @file_at(file), earlier, 0)
@@ -280,8 +278,6 @@ pub fn Volume.append(edit self, file: Node, bytes: [u8]) fails Refusal {
   }
 
   @write_end(file, bytes)
-  prove @keeps_files_but(old self, file.index) and @inodes.has_same_nodes(old @inodes)
-  proof others_are_remembered(old self, self, file)
 }
 
 // Keeps the first `size` bytes of a file.

@@ -138,7 +138,5 @@ pub proof fn tail_moves(
 
   claim after.were_given(inode, now, bytes, 0)
 
-  prove bytes.size == before.block_size * last + bytes.size % before.block_size
-  prove agree(before.written(from), before.block_size * last, before.block_size, bytes, 0)
   prove agree(after.written(to), before.block_size * last, before.block_size, bytes, 0)
 }

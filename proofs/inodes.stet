@@ -77,14 +77,6 @@ pub proof fn runs_are_in_order(runs: [Run], a: Int, b: Int) {
   if 0 <= a < b <= runs.size { runs_are_in_order(runs, a, b - 1) }
 }
 
-proof fn start_alike(a: [Run], b: [Run], end: Int) {
-  require end <= a.size and end <= b.size and every slot in 0..end { a[slot] == b[slot] }
-
-  claim every slot in 0..=end { blocks_before(a, slot) == blocks_before(b, slot) }
-
-  if end > 0 { start_alike(a, b, end - 1) }
-}
-
 // The slot, among those before `end`, whose run has the block at a position.
 pub spec fn slot_of(runs: [Run], position: Int, end: Int) -> Int {
   claim if 0 <= position < blocks_before(runs, end) {

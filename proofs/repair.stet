@@ -58,10 +58,3 @@ spec fn Volume.keeps_own_writes(self, before: Volume, file: Node) -> Bool {
     }
   }
 }
-
-proof fn others_are_remembered(before: Volume, after: Volume, file: Node) {
-  require after.keeps_files_but(before, file.index) and after.inodes.has_same_nodes(before.inodes)
-  require before.exists(file)
-
-  claim every other: Node { other == file or after.remembers(before, other) }
-}
