@@ -99,8 +99,7 @@ pub fn Blocks.is_overwritten(self, inode: Size, file: File) -> Bool {
 
 // Returns the bytes that come after a file's whole blocks, given its last block and its size.
 pub fn Blocks.read_tail(self, block: Size, size: Size) -> List<u8> {
-  claim result.is_empty() or result.size == size % @block_size
-  claim result.is_prefix_of(@lying(block))
+  claim result.is_empty() or @is_tail(result, block, size)
 
   @bytes[@block_size * block..].first_items(size % @block_size)
 }

@@ -438,7 +438,9 @@ fn Volume.move_tail(edit self, file: Node, tail: [u8], run: Run) {
   claim @keeps_files_but(old self, file.index) and @inodes.has_same_nodes(old @inodes)
   claim @file_at(file).block_count() == (old self).file_at(file).block_count() - 1 + run.count
   claim @file_at(file).size == (old self).file_at(file).size
-  spec is_tail = tail.size > 0 and tail == (old self).shared_tail((old self).file_at(file))
+
+  spec last = (old @inodes).last_owner(file.index)
+  spec is_tail = (old @blocks).is_tail(tail, last.block, (old self).file_at(file).size)
   claim every earlier: List<u8> {
     if (old self).was_written(file, earlier) and is_tail {
       @blocks.were_given(file.index, @file_at(file), earlier, 0)
@@ -453,7 +455,6 @@ fn Volume.move_tail(edit self, file: Node, tail: [u8], run: Run) {
     other.place.inode == file.index or @inodes.position(other) == (old @inodes).position(other)
   }
 
-  spec last = (old @inodes).last_owner(file.index)
   spec position = (old self).file_at(file).block_count() - 1
   prove (old @inodes).position(last) is some(found) and found == position
   prove @inodes.position(owner) is some(found) and found == position
@@ -469,10 +470,6 @@ fn Volume.move_tail(edit self, file: Node, tail: [u8], run: Run) {
   }
 
   @blocks.write_tail(@inodes, owner, tail, original)
-  prove if is_tail {
-    tail == (old @blocks).read_tail(last.block, (old self).file_at(file).size)
-  }
-
   prove if is_tail {
     every n in 0..min(tail.size, (old @blocks).written(last).size) {
       n < @blocks.written(owner).size
@@ -561,6 +558,7 @@ fn Volume.remove_entry(edit self, directory: Node, name: Str) {
 fn Volume.move_entry(edit self, from: Node, name: Str, to: Node, new_name: Str, node: Node) {
   proved require @inodes.named(from.index, name) == node and @inodes.has(node)
 
+  claim @keeps_files(old self)
   claim @inodes.has_same_nodes(old @inodes)
   claim if (old self).is_healthy() { @is_healthy() }
 

@@ -63,6 +63,11 @@ pub spec fn Blocks.fit(self, file: File) -> Bool {
   @block_size * file.block_count() - @block_size < file.size <= @block_size * file.block_count()
 }
 
+// A file of this size ends partway through its last block, and these are its bytes there.
+pub spec fn Blocks.is_tail(self, bytes: [u8], block: Size, size: Size) -> Bool {
+  bytes.size > 0 and bytes.size == size % @block_size and bytes.is_prefix_of(@lying(block))
+}
+
 // What every other owner wrote is still known.
 spec fn Blocks.remember_others(self, before: Blocks, volume: Inodes, owner: Owner) -> Bool {
   every other: Owner {
