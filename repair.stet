@@ -435,14 +435,14 @@ fn Volume.shared_tail(self, file: File) -> List<u8> {
 
 // Gives a file a run in place of its last block, whose bytes move to the start of that run.
 fn Volume.move_tail(edit self, file: Node, tail: [u8], run: Run) {
+  proved require @file_at(file).runs.last() is some(final)
+    and @blocks.is_tail(tail, final.end() - 1, @file_at(file).size)
+
   claim @keeps_files_but(old self, file.index) and @inodes.has_same_nodes(old @inodes)
   claim @file_at(file).block_count() == (old self).file_at(file).block_count() - 1 + run.count
   claim @file_at(file).size == (old self).file_at(file).size
-
-  spec last = (old @inodes).last_owner(file.index)
-  spec is_tail = (old @blocks).is_tail(tail, last.block, (old self).file_at(file).size)
   claim every earlier: List<u8> {
-    if (old self).was_written(file, earlier) and is_tail {
+    if (old self).was_written(file, earlier) {
       @blocks.were_given(file.index, @file_at(file), earlier, 0)
     }
   }
@@ -455,6 +455,7 @@ fn Volume.move_tail(edit self, file: Node, tail: [u8], run: Run) {
     other.place.inode == file.index or @inodes.position(other) == (old @inodes).position(other)
   }
 
+  spec last = (old @inodes).last_owner(file.index)
   spec position = (old self).file_at(file).block_count() - 1
   prove (old @inodes).position(last) is some(found) and found == position
   prove @inodes.position(owner) is some(found) and found == position
@@ -470,15 +471,12 @@ fn Volume.move_tail(edit self, file: Node, tail: [u8], run: Run) {
   }
 
   @blocks.write_tail(@inodes, owner, tail, original)
-  prove if is_tail {
-    every n in 0..min(tail.size, (old @blocks).written(last).size) {
-      n < @blocks.written(owner).size
-        and @blocks.written(owner)[n] == (old @blocks).written(last)[n]
-    }
+  prove every n in 0..min(tail.size, (old @blocks).written(last).size) {
+    n < @blocks.written(owner).size and @blocks.written(owner)[n] == (old @blocks).written(last)[n]
   }
 
   prove every earlier: List<u8> {
-    if (old self).was_written(file, earlier) and is_tail {
+    if (old self).was_written(file, earlier) {
       @blocks.were_given(file.index, @file_at(file), earlier, 0)
     }
   } by {
@@ -569,6 +567,14 @@ fn Volume.move_entry(edit self, from: Node, name: Str, to: Node, new_name: Str, 
 fn Volume.add_runs(edit self, file: Node, runs: [Run]) {
   claim @inodes.has_same_files_but(old @inodes, file.index) and identical(@blocks, old @blocks)
   claim @file_at(file).starts_with((old self).file_at(file))
+  claim every earlier: List<u8> {
+    was = (old self).file_at(file)
+    if @blocks.needed_for(earlier.size) <= was.block_count()
+        and @blocks.were_given(file.index, was, earlier, 0) {
+      @blocks.were_given(file.index, @file_at(file), earlier, 0)
+    }
+  }
+
   claim @file_at(file).block_count()
     == (old self).file_at(file).block_count() + runs.sum(added => added.count)
   claim @inodes.has_same_nodes(old @inodes)
