@@ -25,11 +25,21 @@ This prints `inode 1: link count was 3, now 1`. demo/main.stet is a longer examp
 | Change names | `create_file`, `create_directory`, `link`, `rename`, `remove` |
 | Change a file | `append`, `truncate` |
 | Look | `lookup`, `list`, `read`, `size`, `exists`, `is_directory`, `link_count`, `free_blocks` |
+| Recover what's left of an overwritten file | `read_unverified` |
 | Simulate a fault | `damage` |
 | Check and repair | `start_check`, `step`, `is_checking`, `phase` |
 | Deal with an orphan | `link` to keep it, or `discard` |
 
 A refused call fails with a `Refusal` and changes nothing. To share a volume between cores, put it behind a lock, as in `locked port Store = Volume { append, start_check, step }`. A step then holds the lock just as any other call does (tests/sharing.tests).
+
+**Use a node only with the volume that made it.** Another volume may take it for one of its own files, and read or change the wrong receipt. That isn't refused.
+
+## Overwritten receipts
+A block that's wrongly marked free can be given to a second file, or to the same file twice, and its owners then write over each other. The rule is that **`read` is refused as `:overwritten` exactly when one of the file's bytes differs from what was written to it.** Otherwise it gives the bytes that were appended and not truncated away. That holds from the moment of the overwrite, with or without a check.
+
+So a file that was written over still reads if its own bytes are all right, and reads again once the wrong ones are truncated away. Checks and appends don't make wrong bytes readable. `read_unverified` gives the bytes as they now lie.
+
+Each block remembers who wrote to it last, and is copied for that owner before another one writes. `read` compares the block with that copy, byte for byte. There's no checksum, so no overwrite can go unseen by chance.
 
 ## How a check works
 1. **Scan.** It counts every name and every run of blocks into shadow tables. A hook passes on changes to what it has already scanned. A move is a removal and an addition, each judged by its own side of the scan position. New names and runs ahead of the scan count as scanned, so the hook takes them and the scan doesn't have to.
@@ -53,13 +63,18 @@ Whatever calls come in between, a whole check takes at most:
 | `:dead_names(count)` | A count was too low, so a file was freed while it had names | No: find them with `list` and `exists`, and `remove` them |
 | `:shared(run)` | Blocks were given out twice, so data was overwritten | No, but they now stay used until all their files let go, and nothing writes to them |
 
-The volume's calls trust its tables, so damage can lose data until the swap. The last three findings report the harm that still shows at the swap. A check doesn't look at bytes, so **a clean report doesn't mean that no receipt was overwritten**: if one of a block's two files let go of it before the swap, the block is at most reported as `:marked_free`. The checker itself trusts the directories and the files' block lists.
+The volume's calls trust its tables, so damage can lose data until the swap. The last three findings report the harm that still shows at the swap. A check doesn't look at bytes, so **a clean report doesn't mean that no receipt was overwritten**: if one of a block's two files let go of it before the swap, the block is at most reported as `:marked_free`. It's `read` that tells. The checker itself trusts the directories and the files' block lists.
 
 ## Speed
 `stet build bench/main.stet -o tmp/bench && tmp/bench 10000000` checks ten million receipts. On a four-core test machine that took 42 million reads, in about 0.6 s. A step of 256 reads typically took 2 to 4 µs, 99.9% took under 50 µs, and the longest took about 2 ms. The checker's tables are allocated with the volume: 24 bytes for each inode and 24 for every 64 blocks. None of them grows. A record that the report saves takes a few dozen bytes more until its turn, and a word with a shared block takes 512.
 
+### What verified reads cost
+- **Memory.** Each block takes 16 bytes more, which is 3% with blocks of 512 bytes. Each owner that's written over also takes a copy of the block and about 100 bytes, until it lets go of the block. A healthy volume has no copies.
+- **Appends and truncations** take time for the blocks that they touch. Appending 8 bytes and truncating them off again takes about 16 ns, whether the file has 356 bytes or 100 MB (test/large_file.stet). Keeping track of writers makes the benchmark's calls, on blocks of 8 bytes, about 5 to 20% slower.
+- **While a volume has any copies,** reading, writing or freeing a block takes a lookup in a hash table. With 200,000 copies, that added about 3 ms to a call on 100 MB, and the append that last grew the table took 2 ms. With none, a read costs no more than `read_unverified`.
+
 ## What's proved
-These hold for any order of calls, faults and steps. They're claims on `Volume`, `start_check` and `step` in repair.stet, so a call that's added later has to keep them too. They compare the tables with a plain count of the records (counting.stet), and the findings with what that count says is wrong (truth.stet).
+These hold for any order of calls, faults and steps. They're claims on `Volume` and its calls in repair.stet, so a call that's added later has to keep them too. They compare the tables with a plain count of the records (counting.stet), and the findings with what that count says is wrong (truth.stet).
 - **Each change is counted exactly once.** Between any two calls during a scan, the shadow link counts, free map and free total equal a count of the covered records, and so does the number of dead names. The shadow tables are empty when a check starts.
 - **A healthy volume never draws a complaint.** A new volume is healthy, every call but `damage` keeps it so, and no step on one has a finding. Healthy means that the tables are right, that there's no orphan, dead name or shared block, that each directory has one name, and that no earlier damage is still being reported.
 - **Corrections go in only once everything is covered.** A scan can only end in the swap, and no other step changes a live table.
@@ -68,6 +83,7 @@ These hold for any order of calls, faults and steps. They're claims on `Volume`,
 - **A check ends within the reads given above.** Each step of a running check makes at least one, and no call or fault raises the limit on those that are left.
 - **A step keeps to its budget.** It reports no more reads than its budget. For each of those, it moves the scan or compares a record at most once, fetches and counts at most one name or run, and returns at most 192 findings. It never loops forever.
 - **While the tables are right, `discard` never frees a file that has a name.**
+- **A read that succeeds gives exactly what was written to the file, and a file's read is refused only if its bytes are wrong,** so that `read_unverified` gives something else. What was written starts empty, and changes only by that file's own appends and truncations.
 - **A check never changes a name or a byte,** and a refused call changes nothing.
 
 ### Where the proofs stop
@@ -76,10 +92,13 @@ These hold for any order of calls, faults and steps. They're claims on `Volume`,
 - They take the directories and the files' block lists as the truth, and faults to be those that `damage` makes.
 
 ## What's only tested
-- **The volume's calls do what was asked:** which of them are accepted, where names end up, and what bytes a file reads back. They're compared with a plain model.
+- **The volume's calls do what was asked:** which of them are accepted, and where names end up. They're compared with a plain model.
+- **A file's bytes go wrong only if another owner writes to one of its blocks,** so any other file always reads. That's compared with a ledger of all writes, on badly damaged volumes. The same test sees that no copy outlives its owner.
+- **After the swap, an append is accepted whenever it fits,** and moves a file off a shared block only if it would write there.
+- **A small edit is about as fast on a large file as on a small one.**
 - **On a healthy volume, calls go as they would without a check.** They're compared with an unchecked twin.
 - **Old damage does no more harm after the swap.** No call changes a byte that it wasn't asked to, leaves a dead name or gives a block a second owner.
-- **A read hides no work that grows with the volume.** The memory that it asks for is held to a limit, on badly damaged volumes.
+- **A step's read hides no work that grows with the volume.** The memory that it asks for is held to a limit, on badly damaged volumes.
 - **Findings have the right text,** and `is_corrected` is false of just those that the next check repeats.
 - **Several cores can share a volume behind a lock.**
 
