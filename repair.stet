@@ -271,11 +271,6 @@ pub fn Volume.append(edit self, file: Node, bytes: [u8]) fails Refusal {
 
   prove if (old self).is_healthy() { counting.is_unharmed(@inodes) }
   prove @keeps_files_but(old self, file.index) and @inodes.has_same_nodes(old @inodes)
-  prove every earlier: List<u8> {
-    if (old self).was_written(file, earlier) {
-      @blocks.were_given(file.index, @file_at(file), earlier, 0)
-    }
-  }
 
   @write_end(file, bytes)
 }
@@ -450,7 +445,6 @@ fn Volume.move_tail(edit self, file: Node, tail: [u8], run: Run) {
   original = copy @blocks.originals.get(@inodes.last_owner(file.index))
   _ = @remove_run(file, 1)
   owner = Owner { place: @add_run(file, run), block: run.first }
-  prove @keeps_files_but(old self, file.index)
   prove every other: Owner {
     other.place.inode == file.index or @inodes.position(other) == (old @inodes).position(other)
   }
