@@ -6,15 +6,15 @@
 
 part proofs/blocks
 
-import ./free_map { Run }
-import ./inodes { File, Inodes, Owner, Place, blocks_before }
+import ./extents { Extent, File }
+import ./inodes { Inodes, Owner }
 
 pub type Blocks {
   block_size: Size,
   bytes: List<u8>,
 
-  // The run that each block was last written through, which may have let go of it since.
-  last_writers: List<Place?>,
+  // The owner that last wrote to each block, which may have let go of it since.
+  last_writers: List<Owner?>,
 
   // What an owner's block would hold if no other had written to it. A healthy volume needs none.
   pub readonly originals: Map<Owner, List<u8>> = Map(),
@@ -46,8 +46,8 @@ pub fn Blocks.read(self, file: File) -> List<u8> {
 
   var contents = List<u8>()
   contents.reserve(file.size)
-  for slot, run in file.runs {
-    invariant contents.size == min(file.size, @block_size * blocks_before(file.runs, slot))
+  for slot, Extent { run, .. } in file.extents {
+    invariant contents.size == min(file.size, @block_size * file.blocks_before(slot))
     invariant @hold(file, contents, file.block_count())
 
     whole = @bytes[@block_size * run.first..@block_size * run.end()]
@@ -67,34 +67,32 @@ pub fn Blocks.is_overwritten(self, inode: Size, file: File) -> Bool {
 
   if @originals.is_empty() { return false }
 
-  var left = file.size
-  for slot, run in file.runs {
-    invariant left == max(file.size - @block_size * blocks_before(file.runs, slot), 0)
+  for slot, extent in file.extents {
     invariant every bytes: List<u8> {
       if bytes.size == file.size and @were_given(inode, file, bytes, 0) {
-        @hold(file, bytes, blocks_before(file.runs, slot))
+        @hold(file, bytes, file.blocks_before(slot))
       }
     }
 
-    for block in Int(run.first)..run.end() {
-      spec position = blocks_before(file.runs, slot) + block - run.first
-
-      invariant left == max(file.size - @block_size * position, 0)
+    for position in extent.start..extent.end() {
       invariant every bytes: List<u8> {
         if bytes.size == file.size and @were_given(inode, file, bytes, 0) {
           @hold(file, bytes, position)
         }
       }
 
-      prove file.position(slot, block) is some(found) and found == position
-      used = min(left, @block_size)
-      left -= used
-      original = @originals.get(Owner { place: Place { inode, slot }, block }) else continue
-      if @contents(block)[..used] != original[..used] { return true }
+      if @is_wrong(Owner { inode, position }, extent.block_at(position), file.size) { return true }
     }
   }
 
   false
+}
+
+// Says whether an owner's block differs from what it wrote there, given its file's size.
+pub fn Blocks.is_wrong(self, owner: Owner, block: Size, size: Size) -> Bool {
+  original = @originals.get(owner) else return false
+  used = min(size - @block_size * owner.position, @block_size)
+  @contents(block)[..used] != original[..used]
 }
 
 // Returns the bytes that come after a file's whole blocks, given its last block and its size.
@@ -109,18 +107,19 @@ pub fn Blocks.write_tail(
   edit self,
   volume: Inodes,
   owner: Owner,
+  block: Size,
   tail: [u8],
   take original: List<u8>?,
 ) {
   claim if old original is some(bytes) {
-    @written(owner) == bytes
+    @written(owner, block) == bytes
   } else {
-    tail.is_prefix_of(@written(owner))
+    tail.is_prefix_of(@written(owner, block))
   }
 
   claim @remember_others(old self, volume, owner)
 
-  @write(volume, owner, 0, tail)
+  @write(volume, owner, block, 0, tail)
   if take original is some(bytes) { @originals[owner] = bytes }
 }
 
@@ -140,20 +139,18 @@ pub fn Blocks.write_end(edit self, volume: Inodes, inode: Size, bytes: [u8]) {
 
   :file(file) = volume.all[inode] else panic("callers look the file up")
   var left = bytes.size, end = file.size - (@needed_for(file.size) - 1) * @block_size
-  for slot, run in reverse file.runs {
+  for slot, extent in reverse file.extents {
     invariant if @fit(file) and left > 0 {
-      start + left == @block_size * (blocks_before(file.runs, slot) - 1) + end
+      start + left == @block_size * (file.blocks_before(slot) - 1) + end
     }
 
     invariant if @fit(file) { @were_given(inode, file, bytes[left..], start + left) }
 
-    for block in reverse Int(run.first)..run.end() {
+    for position in reverse extent.start..extent.end() {
       invariant @remember_all_but(old self, volume, inode)
         and 0 <= left <= bytes.size
         and 0 < end <= @block_size
-      invariant if @fit(file) and left > 0 {
-        start + left == @block_size * (blocks_before(file.runs, slot) + block - run.first - 1) + end
-      }
+      invariant if @fit(file) and left > 0 { start + left == @block_size * (position - 1) + end }
 
       invariant left == bytes.size or end == @block_size
       invariant if @fit(file) { @were_given(inode, file, bytes[left..], start + left) }
@@ -165,8 +162,8 @@ pub fn Blocks.write_end(edit self, volume: Inodes, inode: Size, bytes: [u8]) {
 
       if left == 0 { return }
       count = min(left, end)
-      owner = Owner { place: Place { inode, slot }, block }
-      @write(volume, owner, end - count, bytes[left - count..left])
+      owner = Owner { inode, position }
+      @write(volume, owner, extent.block_at(position), end - count, bytes[left - count..left])
       left -= count
       end = @block_size
     }
@@ -174,38 +171,38 @@ pub fn Blocks.write_end(edit self, volume: Inodes, inode: Size, bytes: [u8]) {
 }
 
 // Drops the originals of blocks that a file has let go of.
-pub fn Blocks.release(edit self, place: Place, run: Run) {
+pub fn Blocks.release(edit self, inode: Size, extent: Extent) {
   claim every other: Owner {
-    (other.place == place and run.has(other.block))
-      or identical(@written(other), (old self).written(other))
+    every block: Size {
+      (other.inode == inode and extent.has(other.position))
+        or identical(@written(other, block), (old self).written(other, block))
+    }
   }
 
   if @originals.is_empty() { return }
-  for block in Int(run.first)..run.end() { @originals.swap_remove(Owner { place, block }) }
+  for position in extent.start..extent.end() { @originals.swap_remove(Owner { inode, position }) }
 }
 
 fn Blocks.contents(self, block: Size) -> [u8] { @bytes[@block_size * block..][..@block_size] }
 
-fn Blocks.write(edit self, volume: Inodes, owner: Owner, at: Size, bytes: [u8]) {
+fn Blocks.write(edit self, volume: Inodes, owner: Owner, block: Size, at: Size, bytes: [u8]) {
   require at + bytes.size <= @block_size
 
   // A write is remembered for its owner, and changes nothing that's remembered for another.
-  claim appears_at(@written(owner), bytes, at)
-  claim every n in 0..min(at, (old self).written(owner).size) {
-    @written(owner)[n] == (old self).written(owner)[n]
+  claim appears_at(@written(owner, block), bytes, at)
+  claim every n in 0..min(at, (old self).written(owner, block).size) {
+    @written(owner, block)[n] == (old self).written(owner, block)[n]
   }
 
   claim @remember_others(old self, volume, owner)
 
-  block = owner.block
-  if @last_writers[block] is some(place) and place != owner.place {
-    other = Owner { place, block }
-    if volume.has_owner(other) and not @originals.has(other) {
+  if @last_writers[block] is some(other) and other != owner {
+    if volume.find_block(other) == block and not @originals.has(other) {
       @originals[other] = copy @contents(block)
     }
   }
 
-  @last_writers[block] = owner.place
+  @last_writers[block] = owner
   @bytes[@block_size * block + at..][..bytes.size].copy_from(bytes)
   prove every other: Size { other == block or @lying(other) == (old self).lying(other) } by {
     scaling_keeps_order(other, block, @block_size)

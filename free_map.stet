@@ -15,6 +15,11 @@ internal fn Run.word(self) -> Size { Int(@first) / word_bits }
 
 pub fn Run.end(self) -> Size { Int(@first) + @count }
 
+// Says whether the two make one run.
+internal fn Run.is_followed_by(self, next: Run) -> Bool {
+  @word() == next.word() and @end() == next.first
+}
+
 internal spec fn Run.has(self, block: Int) -> Bool { @first <= block < @first + @count }
 
 // Returns the run's bits within its word.

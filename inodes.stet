@@ -4,6 +4,7 @@
 part proofs/inodes
 
 import ./counting { Region, Subject, count }
+import ./extents { Extent, File }
 import ./free_map { Run }
 
 // Refers to a file or a directory of one volume. Once that's gone it refers to nothing, even if
@@ -18,32 +19,6 @@ pub Node is Shown {
 
 pub const root = Node { index: 0, generation: 0 }
 
-// `runs` has just enough blocks for `size` bytes, in order. A run's position there is its slot.
-pub data File { size: Size = 0, runs: List<Run> = [] }
-
-// Adds blocks at the end, as part of the last run if they follow on from it.
-fn File.push_run(edit self, run: Run) {
-  claim @extends(old self, @runs.size - 1, run)
-
-  if edit @runs.last() is some(last) and last.word() == run.word() and last.end() == run.first {
-    last = Run { first: last.first, count: last.count + run.count }
-  } else {
-    @runs.push(run)
-  }
-}
-
-// Takes at most `limit` blocks off the end of the last run, and returns them.
-fn File.pop_run(edit self, limit: Size) -> Run {
-  require limit >= 1
-
-  claim (old self).extends(self, old @runs.size - 1, result)
-
-  last = @runs.pop() else panic("a file has enough blocks for its size")
-  if last.count <= limit { return last }
-  @runs.push(Run { first: last.first, count: last.count - u8(limit) })
-  Run { first: u32(last.end() - limit), count: u8(limit) }
-}
-
 // An entry's position in `entries` is its slot. Removing one moves the last entry into the gap.
 pub data Directory { parent: Node, entries: Map<Text, Node> = Map() }
 
@@ -54,8 +29,8 @@ pub type Record = name(Size) | dead_name | run(Run)
 
 pub data Place { inode: Size, slot: Size }
 
-// A block, as part of the run at a place. A file that was given one block twice is two owners.
-pub data Owner { place: Place, block: Size }
+// A position in a file, which has one block. A file that was given one block twice is two owners.
+pub data Owner { inode: Size, position: Size }
 
 // A name was removed from `gap`, and the one at `last` moved there, unless that's the same place.
 pub data Removal { gap: Place, removed: Record, last: Place, moved: Record }
@@ -133,7 +108,7 @@ spec fn entry_in(inode: Inode, slot: Int) -> Node? {
 pub spec fn slots_in(inode: Inode) -> Int {
   match inode {
     :vacant => 0
-    :file(file) => file.runs.size
+    :file(file) => file.extents.size
     :directory(directory) => directory.entries.size
   }
 }
@@ -148,7 +123,7 @@ pub spec fn Inodes.record_at(self, inode: Int, slot: Int) -> Record? {
   claim (result is not none) == (0 <= slot < @slots(inode))
 
   if not 0 <= slot < @slots(inode) { return none }
-  if @all[inode] is :file(file) { return :run(file.runs[slot]) }
+  if @all[inode] is :file(file) { return :run(file.extents[slot].run) }
   node = try entry_in(@all[inode], slot)
   if @generations.get(node.index) == node.generation { :name(node.index) } else { :dead_name }
 }
@@ -242,7 +217,7 @@ pub fn Inodes.slot_count(self, inode: Size) -> Size {
 
   match @all[inode] {
     :vacant => 0
-    :file(file) => file.runs.size
+    :file(file) => file.extents.size
     :directory(directory) => directory.entries.size
   }
 }
@@ -252,7 +227,7 @@ pub fn Inodes.record(self, place: Place) -> Record? {
 
   match @all[place.inode] {
     :vacant => none
-    :file(file) => :run(try file.runs.get(place.slot))
+    :file(file) => :run(try file.extents.get(place.slot)?.run)
     :directory(directory) => {
       if place.slot >= directory.entries.size { return none }
       @name_of(directory.entries.value_at(place.slot))
@@ -260,18 +235,12 @@ pub fn Inodes.record(self, place: Place) -> Record? {
   }
 }
 
-pub fn Inodes.has_owner(self, owner: Owner) -> Bool {
-  claim result == (@position(owner) is not none)
+// Returns an owner's block, unless it has let go of it.
+pub fn Inodes.find_block(self, owner: Owner) -> Size? {
+  claim result == @block_of(owner)
 
-  :file(file) = @all[owner.place.inode] else return false
-  file.runs.get(owner.place.slot) is some(run) and run.first <= owner.block < run.end()
-}
-
-// Returns the owner of a file's last block.
-pub fn Inodes.last_owner(self, inode: Size) -> Owner {
-  :file(file) = @all[inode] else panic("callers look the file up")
-  slot = file.runs.size - 1
-  Owner { place: Place { inode, slot }, block: file.runs[slot].end() - 1 }
+  :file(file) = @all[owner.inode] else return none
+  file.find_block(owner.position)
 }
 
 pub fn Inodes.name_of(self, node: Node) -> Record {
@@ -417,7 +386,8 @@ pub fn Inodes.set_parent(edit self, inode: Size, parent: Node) {
 // Adds blocks at the end of a file, and returns where they are.
 pub fn Inodes.push_run(edit self, inode: Size, run: Run) -> Place {
   claim @has_same_files_but(old self, inode) and result.inode == inode
-  claim @file_at(inode).extends((old self).file_at(inode), result.slot, run)
+  spec was = (old self).file_at(inode)
+  claim @file_at(inode).extends(was, Extent { start: was.block_count(), run })
   claim @grew_only_at(old self, inode)
   claim @has_same_nodes(old self)
   claim every region: Region {
@@ -431,36 +401,37 @@ pub fn Inodes.push_run(edit self, inode: Size, run: Run) -> Place {
 
   :file(file) = edit @all[inode] else panic("callers look the file up")
   file.push_run(run)
-  Place { inode, slot: file.runs.size - 1 }
+  Place { inode, slot: file.extents.size - 1 }
 }
 
 // Takes at most `limit` blocks off a file's last run, and returns them with where they were.
-pub fn Inodes.pop_run(edit self, inode: Size, limit: Size) -> (Place, Run) {
+pub fn Inodes.pop_run(edit self, inode: Size, limit: Size) -> (Place, Extent) {
   claim @has_same_files_but(old self, inode) and result.0.inode == inode
-  claim (old self).file_at(inode).extends(@file_at(inode), result.0.slot, result.1)
+  claim (old self).file_at(inode).extends(@file_at(inode), result.1)
   claim @has_same_names(old self)
   claim @has_same_nodes(old self)
   claim every region: Region {
     every subject: Subject {
       count(self, region, subject)
-        == count(old self, region, subject) - region.weight(result.0, :run(result.1), subject)
+        == count(old self, region, subject) - region.weight(result.0, :run(result.1.run), subject)
     }
   } by {
     counting.records_differ(old self, self, result.0, result.0, region, subject)
   }
 
   :file(file) = edit @all[inode] else panic("callers look the file up")
-  place = Place { inode, slot: file.runs.size - 1 }
+  place = Place { inode, slot: file.extents.size - 1 }
   (place, file.pop_run(limit))
 }
 
 pub fn Inodes.set_size(edit self, inode: Size, size: Size) {
   claim @has_same_files_but(old self, inode)
-  claim @file_at(inode).size == size and @file_at(inode).runs == (old self).file_at(inode).runs
+  claim @file_at(inode).size == size
+    and @file_at(inode).extents == (old self).file_at(inode).extents
   claim @has_same_nodes(old self) and @has_same_counts(old self)
 
   :file(file) = edit @all[inode] else panic("callers look the file up")
-  file.size = size
+  file.set_size(size)
   prove every region: Region {
     every subject: Subject {
       count(self, region, subject) == count(old self, region, subject)

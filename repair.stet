@@ -8,9 +8,10 @@ import ./audit { Audit }
 import ./blocks { Blocks }
 import ./checker { Checker }
 import ./counting { Subject, everywhere, weight }
+import ./extents { Extent, File }
 import ./findings
 import ./free_map { FreeMap }
-import ./inodes { Directory, File, Inode, Inodes, Owner, Place, Removal }
+import ./inodes { Directory, Inode, Inodes, Owner, Place, Removal }
 import ./scan { Scan }
 import ./tables { Tables }
 import ./truth { Fault, Snapshot }
@@ -185,7 +186,7 @@ pub fn Volume.read_unverified(self, file: Node) -> List<u8> fails Refusal {
 pub fn Volume.create_file(edit self, directory: Node, name: Str) -> Node fails Refusal {
   claim if succeeds { @was_written(result, []) }
 
-  @create(directory, name, :file(File {}))
+  @create(directory, name, :file(extents.empty_file))
 }
 
 pub fn Volume.create_directory(edit self, parent: Node, name: Str) -> Node fails Refusal {
@@ -423,15 +424,15 @@ fn Volume.shared_tail(self, file: File) -> List<u8> {
     and @blocks.needed_for(file.size - result.size)
       == @blocks.needed_for(file.size) - Int(not result.is_empty())
 
-  last = file.runs.last() else return []
-  block = last.end() - 1
+  last = file.extents.last() else return []
+  block = last.run.end() - 1
   if @tables.free_map.is_shared(block) { @blocks.read_tail(block, file.size) } else { [] }
 }
 
 // Gives a file a run in place of its last block, whose bytes move to the start of that run.
 fn Volume.move_tail(edit self, file: Node, tail: [u8], run: Run) {
-  proved require @file_at(file).runs.last() is some(final)
-    and @blocks.is_tail(tail, final.end() - 1, @file_at(file).size)
+  proved require @file_at(file).extents.last() is some(final)
+    and @blocks.is_tail(tail, final.run.end() - 1, @file_at(file).size)
 
   claim @keeps_files_but(old self, file.index) and @inodes.has_same_nodes(old @inodes)
   claim @file_at(file).block_count() == (old self).file_at(file).block_count() - 1 + run.count
@@ -442,33 +443,11 @@ fn Volume.move_tail(edit self, file: Node, tail: [u8], run: Run) {
     }
   }
 
-  original = copy @blocks.originals.get(@inodes.last_owner(file.index))
+  owner = Owner { inode: file.index, position: @inodes.file(file).block_count() - 1 }
+  original = copy @blocks.originals.get(owner)
   _ = @remove_run(file, 1)
-  owner = Owner { place: @add_run(file, run), block: run.first }
-  prove every other: Owner {
-    other.place.inode == file.index or @inodes.position(other) == (old @inodes).position(other)
-  }
-
-  spec last = (old @inodes).last_owner(file.index)
-  spec position = (old self).file_at(file).block_count() - 1
-  prove (old @inodes).position(last) is some(found) and found == position
-  prove @inodes.position(owner) is some(found) and found == position
-  prove every other: Owner {
-    if other.place.inode == file.index and @inodes.position(other) is some(found) {
-      if found < position {
-        (old @inodes).position(other) == @inodes.position(other)
-          and identical(@blocks.written(other), (old @blocks).written(other))
-      } else {
-        found > position or other == owner
-      }
-    }
-  }
-
-  @blocks.write_tail(@inodes, owner, tail, original)
-  prove every n in 0..min(tail.size, (old @blocks).written(last).size) {
-    n < @blocks.written(owner).size and @blocks.written(owner)[n] == (old @blocks).written(last)[n]
-  }
-
+  @add_run(file, run)
+  @blocks.write_tail(@inodes, owner, run.first, tail, original)
   prove every earlier: List<u8> {
     if (old self).was_written(file, earlier) {
       @blocks.were_given(file.index, @file_at(file), earlier, 0)
@@ -479,7 +458,6 @@ fn Volume.move_tail(edit self, file: Node, tail: [u8], run: Run) {
       @blocks,
       (old self).file_at(file),
       @file_at(file),
-      last,
       owner,
       earlier,
     )
@@ -579,15 +557,15 @@ fn Volume.add_runs(edit self, file: Node, runs: [Run]) {
   }
 
   for run in runs {
-    _ = @add_run(file, run)
+    @add_run(file, run)
     @search_from = run.word()
   }
 }
 
-fn Volume.add_run(edit self, file: Node, run: Run) -> Place {
+fn Volume.add_run(edit self, file: Node, run: Run) {
   claim @inodes.has_same_files_but(old @inodes, file.index) and identical(@blocks, old @blocks)
-  claim result.inode == file.index
-    and @file_at(file).extends((old self).file_at(file), result.slot, run)
+  spec was = (old self).file_at(file)
+  claim @file_at(file).extends(was, Extent { start: was.block_count(), run })
   claim @inodes.has_same_nodes(old @inodes)
   claim every subject: Subject {
     @count(subject) == (old self).count(subject) + weight(:run(run), subject)
@@ -596,7 +574,6 @@ fn Volume.add_run(edit self, file: Node, run: Run) -> Place {
   @checker.before_growth(@inodes, file.index)
   place = @inodes.push_run(file.index, run)
   @checker.apply(@inodes, edit @tables, :added(place, :run(run)))
-  place
 }
 
 // Lets go of at most `limit` blocks from the end of a file, and returns them.
@@ -606,10 +583,10 @@ fn Volume.remove_run(edit self, file: Node, limit: Size) -> Run {
   claim (old self).file_at(file).starts_with(@file_at(file)) and result.count <= limit
   claim @file_at(file).block_count() == (old self).file_at(file).block_count() - result.count
 
-  (place, run) = @inodes.pop_run(file.index, limit)
-  @checker.apply(@inodes, edit @tables, :removed(place, :run(run)))
-  @blocks.release(place, run)
-  run
+  (place, extent) = @inodes.pop_run(file.index, limit)
+  @checker.apply(@inodes, edit @tables, :removed(place, :run(extent.run)))
+  @blocks.release(file.index, extent)
+  extent.run
 }
 
 // Frees a file or an empty directory.

@@ -8,12 +8,12 @@ spec fn Blocks.lying(self, block: Size) -> [u8] {
 }
 
 // What's known of an owner's writes to its block.
-pub spec fn Blocks.written(self, owner: Owner) -> [u8] {
+pub spec fn Blocks.written(self, owner: Owner, block: Size) -> [u8] {
   opaque
 
   if @originals.get(owner) is some(original) { return original }
-  if @last_writers.get(owner.block) is some(some(place)) and place == owner.place {
-    @lying(owner.block)
+  if @last_writers.get(block) is some(some(writer)) and writer == owner {
+    @lying(block)
   } else {
     []
   }
@@ -30,28 +30,24 @@ spec fn agree(block: [u8], start: Int, block_size: Int, bytes: [u8], from: Int) 
 
 // These bytes were written to a file's blocks, from an offset on.
 pub spec fn Blocks.were_given(self, inode: Size, file: File, bytes: [u8], from: Int) -> Bool {
-  every slot: Size {
-    every block: Size {
-      if file.position(slot, block) is some(position) {
-        agree(
-          @written(Owner { place: Place { inode, slot }, block }),
-          @block_size * position,
-          @block_size,
-          bytes,
-          from,
-        )
-      }
+  every position: Size {
+    if file.block_at(position) is some(block) {
+      agree(
+        @written(Owner { inode, position }, block),
+        @block_size * position,
+        @block_size,
+        bytes,
+        from,
+      )
     }
   }
 }
 
 // These bytes lie in a file's blocks, as far as the position `end`.
 spec fn Blocks.hold(self, file: File, bytes: [u8], end: Int) -> Bool {
-  every slot: Size {
-    every block: Size {
-      if file.position(slot, block) is some(position) and position < end {
-        agree(@lying(block), @block_size * position, @block_size, bytes, 0)
-      }
+  every position: Size {
+    if file.block_at(position) is some(block) and position < end {
+      agree(@lying(block), @block_size * position, @block_size, bytes, 0)
     }
   }
 }
@@ -71,8 +67,8 @@ pub spec fn Blocks.is_tail(self, bytes: [u8], block: Size, size: Size) -> Bool {
 // What every other owner wrote is still known.
 spec fn Blocks.remember_others(self, before: Blocks, volume: Inodes, owner: Owner) -> Bool {
   every other: Owner {
-    if other != owner and volume.position(other) is not none {
-      identical(@written(other), before.written(other))
+    if other != owner and volume.block_of(other) is some(block) {
+      identical(@written(other, block), before.written(other, block))
     }
   }
 }
@@ -80,8 +76,8 @@ spec fn Blocks.remember_others(self, before: Blocks, volume: Inodes, owner: Owne
 // What the owners in other inodes wrote is still known.
 pub spec fn Blocks.remember_all_but(self, before: Blocks, volume: Inodes, inode: Size) -> Bool {
   @block_size == before.block_size and every owner: Owner {
-    if owner.place.inode != inode and volume.position(owner) is not none {
-      identical(@written(owner), before.written(owner))
+    if owner.inode != inode and volume.block_of(owner) is some(block) {
+      identical(@written(owner, block), before.written(owner, block))
     }
   }
 }
@@ -94,10 +90,7 @@ pub proof fn blocks_hold_one_list(store: Blocks, file: File, a: [u8], b: [u8]) {
   claim a == b
 
   prove every n in 0..a.size { a[n] == b[n] } by {
-    position = n / store.block_size
-    slot = inodes.slot_of(file.runs, position, file.runs.size)
-    block = file.runs[slot].first + position - blocks_before(file.runs, slot)
-    prove file.position(slot, block) is some(found) and found == position
+    prove file.block_at(n / store.block_size) is not none
   }
 }
 
@@ -107,41 +100,34 @@ proof fn writes_join(store: Blocks, inode: Size, file: File, a: [u8], b: [u8]) {
   claim store.were_given(inode, file, a + b, 0)
 }
 
-// A file's last bytes have gone from one owner to another, and its earlier blocks are as they were.
+// A file's last bytes have gone from one block to another, and its earlier blocks are as they were.
 pub proof fn tail_moves(
   before: Blocks,
   after: Blocks,
   was: File,
   now: File,
-  from: Owner,
-  to: Owner,
+  last: Owner,
   bytes: [u8],
 ) {
-  spec inode = from.place.inode
-  spec last = was.block_count() - 1
-
   require after.block_size == before.block_size and bytes.size % before.block_size > 0
-  require before.fit(was) and bytes.size == was.size and before.were_given(inode, was, bytes, 0)
-  require was.position(from.place.slot, from.block) is some(position) and position == last
-  require every n in 0..min(bytes.size % before.block_size, before.written(from).size) {
-    n < after.written(to).size and after.written(to)[n] == before.written(from)[n]
-  }
+  require before.fit(was)
+    and bytes.size == was.size
+    and before.were_given(last.inode, was, bytes, 0)
+  require last.position == was.block_count() - 1
+  require was.block_at(last.position) is some(from)
+    and now.block_at(last.position) is some(to)
+    and every n in 0..min(bytes.size % before.block_size, before.written(last, from).size) {
+      n < after.written(last, to).size
+        and after.written(last, to)[n] == before.written(last, from)[n]
+    }
 
-  require every slot: Size {
-    every block: Size {
-      owner = Owner { place: Place { inode, slot }, block }
-      if now.position(slot, block) is some(position) {
-        if position < last {
-          was.position(slot, block) == now.position(slot, block)
-            and identical(after.written(owner), before.written(owner))
-        } else {
-          position > last or owner == to
-        }
-      }
+  require every position: Size {
+    owner = Owner { inode: last.inode, position }
+    if now.block_at(position) is some(block) and position < last.position {
+      was.block_at(position) == block
+        and identical(after.written(owner, block), before.written(owner, block))
     }
   }
 
-  claim after.were_given(inode, now, bytes, 0)
-
-  prove agree(after.written(to), before.block_size * last, before.block_size, bytes, 0)
+  claim after.were_given(last.inode, now, bytes, 0)
 }

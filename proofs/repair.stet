@@ -53,8 +53,8 @@ spec fn Volume.file_at(self, node: Node) -> File { @inodes.file_at(node.index) }
 // What was written to the blocks that a file has now is still known.
 spec fn Volume.keeps_own_writes(self, before: Volume, file: Node) -> Bool {
   every owner: Owner {
-    if owner.place.inode == file.index and @inodes.position(owner) is not none {
-      identical(@blocks.written(owner), before.blocks.written(owner))
+    if owner.inode == file.index and @inodes.block_of(owner) is some(block) {
+      identical(@blocks.written(owner, block), before.blocks.written(owner, block))
     }
   }
 }

@@ -70,7 +70,8 @@ pub fn nodes(volume: Volume) -> (List<Node>, List<Node>, List<Node>) {
 
 // Returns a file's blocks in order.
 pub fn blocks_of(volume: Volume, file: Node) -> List<Int> {
-  volume.inodes.file(file).runs.flat_map(run => List.filled_by(run.count, n => n + run.first))
+  runs = volume.inodes.file(file).extents.map(extent => extent.run)
+  runs.flat_map(run => List.filled_by(run.count, n => n + run.first))
 }
 
 // There are few names, so that calls often collide. One node in 16 may be gone or of the wrong

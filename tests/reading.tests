@@ -48,8 +48,8 @@ fn Entry.expect_of(self, volume: Volume, file: Node) {
 // An original is kept only for a file that was written over, and only while it has the block.
 fn Ledger.expect_no_leak(self, volume: Volume) {
   for owner, _ in volume.blocks.originals {
-    file = volume.inodes.node_at(owner.place.inode)
-    expect volume.inodes.has_owner(owner) and @entries[file].written_over.has(true)
+    file = volume.inodes.node_at(owner.inode)
+    expect volume.inodes.find_block(owner) is not none and @entries[file].written_over.has(true)
   }
 }
 

@@ -1,0 +1,74 @@
+// Which blocks a file has. A block's position is the number of the file's blocks before it.
+
+part proofs/extents
+
+import ./free_map { Run }
+
+// A run of a file's blocks, and the position of its first.
+pub data Extent { start: Size, run: Run }
+
+pub fn Extent.end(self) -> Int { @start + @run.count }
+
+pub fn Extent.block_at(self, position: Int) -> Int { @run.first + position - @start }
+
+// `extents` has just enough blocks for `size` bytes, in order. An extent's index there is its slot.
+pub type File { pub readonly size: Size, pub readonly extents: List<Extent> }
+  claim every slot, extent in @extents { extent.start == @blocks_before(slot) }
+  claim every later in 0..@extents.size {
+    every slot in 0..later { @extents[slot].end() <= @extents[later].start }
+  }
+
+pub const empty_file = File { size: 0, extents: [] }
+
+pub fn File.block_count(self) -> Int {
+  if @extents.last() is some(last) { last.end() } else { 0 }
+}
+
+pub fn File.set_size(edit self, size: Size) { @size = size }
+
+// Returns the block at a position, unless the file is shorter than that.
+pub fn File.find_block(self, position: Size) -> Size? {
+  claim result == @block_at(position)
+
+  if position >= @block_count() { return none }
+  @extents[@find_slot(position)].block_at(position)
+}
+
+fn File.find_slot(self, position: Size) -> Size {
+  proved require position < @block_count()
+
+  claim result < @extents.size and @extents[result].has(position)
+
+  @extents.partition_point(extent => extent.end() <= position)
+}
+
+// Adds blocks at the end, as part of the last run if they follow on from it.
+pub fn File.push_run(edit self, run: Run) {
+  claim @extends(old self, Extent { start: (old self).block_count(), run })
+
+  if edit @extents.last() is some(last) and last.run.is_followed_by(run) {
+    last.run = Run { first: last.run.first, count: last.run.count + run.count }
+  } else {
+    @extents.push(Extent { start: @block_count(), run })
+  }
+}
+
+// Takes at most `limit` blocks off the end of the last run, and returns them.
+pub fn File.pop_run(edit self, limit: Size) -> Extent {
+  require limit >= 1
+
+  claim (old self).extends(self, result)
+
+  last = @extents.pop() else panic("a file has enough blocks for its size")
+  if last.run.count <= limit { return last }
+  (kept, taken) = last.split(last.end() - limit)
+  @extents.push(kept)
+  taken
+}
+
+// Returns the blocks before a position, and the rest.
+fn Extent.split(self, position: Int) -> (Extent, Extent) {
+  before = Run { first: @run.first, count: u8(position - @start) }
+  after = Run { first: u32(before.end()), count: @run.count - before.count }
+  (Extent { start: @start, run: before }, Extent { start: position, run: after })
+}
