@@ -9,10 +9,11 @@ import ./scan { Scan }
 import ./tables { Change, Tables }
 
 // The most reads that a step may make. A read is of one inode, one directory entry, one run of
-// blocks, one link count, one word of the free map, or the free total.
+// blocks, one link count, one word of the free map, or the free total. In a salvage's last phase,
+// examining, moving or restoring one block is a read too.
 pub type Budget = Size where it >= 1
 
-pub type Phase = idle | scanning | reporting
+pub type Phase = idle | scanning | reporting | salvaging
 
 // Each finding is handed over once, by the step that compares its record.
 pub data Progress { reads: Size, findings: List<Finding> }

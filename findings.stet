@@ -1,4 +1,5 @@
-// What a check can report. Each finding describes the volume at the moment of the swap.
+// What a check can report. Each finding describes the volume at the moment of the swap, except for
+// those of a salvage's last phase, which say what it has just done.
 
 import ./free_map { Run }
 import ./inodes { Node }
@@ -16,11 +17,14 @@ pub type Finding
     | orphan(Node)
     | shared(Run)
     | dead_names(Int)
+    // These are what a salvage did about that harm.
+    | name_removed(Node, Text)
 
 // A finding that isn't corrected is reported by every check, until someone deals with it.
 pub fn Finding.is_corrected(self) -> Bool {
   match self {
     :link_count(_, _) | :free_blocks(_) | :marked_free(_) | :leaked(_) => true
+    :name_removed(_, _) => true
     :orphan(_) | :shared(_) | :dead_names(_) => false
   }
 }
@@ -35,6 +39,7 @@ pub Finding is Shown {
       :orphan(node) => "{node}: has no name, so link it or discard it"
       :shared(run) => "{describe(run)}: given out more than once, so data was overwritten"
       :dead_names(count) => "{count.with_noun("name", "names")} left behind by a freed file"
+      :name_removed(directory, name) => "{directory}: removed the dead name \"{name}\""
     }
   }
 }

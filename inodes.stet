@@ -222,6 +222,15 @@ pub fn Inodes.slot_count(self, inode: Size) -> Size {
   }
 }
 
+// Returns how many names a directory has, or how many blocks a file has.
+pub fn Inodes.length(self, inode: Size) -> Size {
+  match @all[inode] {
+    :vacant => 0
+    :file(file) => file.block_count()
+    :directory(directory) => directory.entries.size
+  }
+}
+
 pub fn Inodes.record(self, place: Place) -> Record? {
   claim result == @record_at(place.inode, place.slot)
 

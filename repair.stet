@@ -2,7 +2,7 @@
 
 pub module
 
-part proofs/repair
+part salvaging, proofs/repair
 
 import ./audit { Audit }
 import ./blocks { Blocks }
@@ -12,6 +12,7 @@ import ./extents { Extent, File }
 import ./findings
 import ./free_map { FreeMap }
 import ./inodes { Directory, Inode, Inodes, Owner, Place, Removal }
+import ./salvage { Job, Salvage }
 import ./scan { Scan }
 import ./tables { Tables }
 import ./truth { Fault, Snapshot }
@@ -45,6 +46,7 @@ pub type Volume {
   internal readonly blocks: Blocks,
   internal readonly tables: Tables,
   internal readonly checker: Checker,
+  internal readonly salvage: Salvage,
 
   // The word of the free map where the next search for space begins.
   search_from: Size = 0,
@@ -55,7 +57,9 @@ pub type Volume {
   claim @checker.fits(@inodes, @tables)
   claim @checker.audit.is_in_time(@inodes, @tables)
   // No call or fault ends a check, drops something from its report or makes it take more reads.
-  claim every method except [step, start_check] { @keeps_check_on_course(old self) }
+  claim every method except [step, step_salvage, start_check, start_salvage] {
+    @keeps_check_on_course(old self)
+  }
   claim every pub method except [step] {
     if fails { identical(self, old self) }
   }
@@ -130,6 +134,7 @@ pub fn Volume.new(geometry: Geometry) -> Volume {
     blocks: Blocks.new(geometry.block_count, geometry.block_size),
     tables: live,
     checker: Checker.new(records, geometry.inode_count, geometry.block_count),
+    salvage: Salvage.new(geometry.inode_count),
     inodes: records,
   }
 }
@@ -332,13 +337,25 @@ pub fn Volume.start_check(edit self) fails Refusal {
   @checker.start(@inodes)
 }
 
-pub fn Volume.phase(self) -> Phase { @checker.phase() }
+// Starts a check, and follows its report with a phase that undoes the harm that damage has done.
+// Orphans are linked into `directory`.
+pub fn Volume.start_salvage(edit self, directory: Node) fails Refusal {
+  if @is_checking() { fail Refusal.check_running }
+  _ = @inodes.directory(directory)
+  @start_check()
+  @salvage.request(directory)
+}
+
+pub fn Volume.phase(self) -> Phase {
+  if @salvage.is_running() { :salvaging } else { @checker.phase() }
+}
 
 pub fn Volume.is_checking(self) -> Bool { @phase() is not :idle }
 
-// Takes the check further by at most `budget` reads. Any calls may be made between two steps.
-// With no check running, it does nothing.
+// Takes a check or a salvage further by at most `budget` reads. Any calls may be made between two
+// steps. With neither running, it does nothing.
 pub fn Volume.step(edit self, budget: Budget) -> Progress {
+  spec salvages = (old self).phase() is :salvaging
   claim result.reads <= budget and (result.reads >= 1) == (old self).is_checking()
   claim @reads_left() <= (old self).reads_left() - result.reads
 
@@ -352,11 +369,13 @@ pub fn Volume.step(edit self, budget: Budget) -> Progress {
   // No work piles up for a step: it has at most three findings for each block of a word it reads.
   claim result.findings.size <= 3 * 64 * result.reads
 
-  claim identical(@inodes, old @inodes) and identical(@blocks, old @blocks)
+  // Only the steps of a salvage's last phase change a name or a byte.
+  claim salvages or (identical(@inodes, old @inodes) and identical(@blocks, old @blocks))
 
-  // The step after the scan's last puts the shadow tables in, and no other step changes a table.
+  // The step after the scan's last puts the shadow tables in, and no other step of a check changes
+  // a table.
   spec swaps = old @checker.is_scanning and (old @checker.scan).is_complete()
-  claim identical(@tables, if swaps { old @checker.spare } else { old @tables })
+  claim salvages or identical(@tables, if swaps { old @checker.spare } else { old @tables })
 
   // A scan can only end in the swap, and the tables that go in are right.
   claim (@phase() is :scanning) == (old @checker.is_scanning and not swaps)
@@ -364,7 +383,7 @@ pub fn Volume.step(edit self, budget: Budget) -> Progress {
 
   // Each finding is true of the volume as it was just before the swap.
   claim identical(@at_swap(), if swaps { (old self).snapshot() } else { (old self).at_swap() })
-  claim every finding in result.findings { @at_swap().bears_out(finding) }
+  claim salvages or every finding in result.findings { @at_swap().bears_out(finding) }
 
   // All that was wrong is reported exactly once. It's owed from the swap until a step reports it,
   // and the check can't end first.
@@ -384,11 +403,15 @@ pub fn Volume.step(edit self, budget: Budget) -> Progress {
 
   // Nothing is installed while any place at all is left to scan.
   claim every place: Place {
-    identical(@tables, old @tables)
+    salvages
+      or identical(@tables, old @tables)
       or (old @checker.is_scanning and (old @checker.scan).covered().has(place.inode, place.slot))
   }
 
-  @checker.step(@inodes, edit @tables, budget)
+  if @salvage.is_running() { return @step_salvage(budget) }
+  progress = @checker.step(@inodes, edit @tables, budget)
+  if @salvage.is_due and @checker.phase() is :idle { @salvage.begin(@inodes) }
+  progress
 }
 
 // Simulates a fault in the tables. A block that's flipped has to be one of the volume's.
@@ -501,6 +524,7 @@ fn Volume.add_entry(edit self, directory: Node, name: Str, node: Node) {
   }
 
   @checker.before_growth(@inodes, directory.index)
+  @salvage.before_growth(@inodes, directory.index)
   place = @inodes.add_entry(directory.index, name, node)
   @checker.apply(@inodes, edit @tables, :added(place, :name(node.index)))
 }

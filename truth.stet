@@ -54,6 +54,9 @@ pub spec fn Snapshot.bears_out(self, finding: Finding) -> Bool {
     }
     :orphan(node) => @has_node(node) and @names(node.index) == 0
     :dead_names(names) => names == @dead_names() and names > 0
+
+    // A salvage's own findings have no place in a report.
+    :name_removed(_, _) => false
   }
 }
 
@@ -97,6 +100,7 @@ spec fn Fault.is_told_by(self, finding: Finding) -> Bool {
     :marked_free(run) => self is :marked_free(block) and run.has(block)
     :leaked(run) => self is :leaked(block) and run.has(block)
     :shared(run) => self is :shared(block) and run.has(block)
+    :name_removed(_, _) => false
   }
 }
 

@@ -1,0 +1,91 @@
+// The last phase of a salvage, which goes through the inodes and decides what each one needs. It
+// only reads the volume, which does the jobs that it hands out.
+//
+// After the swap no call does new harm, and old harm only moves toward the start of its directory,
+// or stays at its position in its file. So the salvage skips whatever is added once it has begun,
+// and callers can't make it longer.
+
+import ./inodes { Inodes, Node }
+
+const no_limit: Size = Size.largest()
+
+pub type Job = remove_name(Node, Text)
+
+// The salvage has been through `done` of a directory's first `length` names.
+data Visit { node: Node, length: Size, done: Size = 0 }
+
+pub type Salvage {
+  // It's waiting for a check's report to end.
+  pub readonly is_due: Bool = false,
+
+  // Where orphans go.
+  directory: Node = inodes.root,
+
+  // The inodes that are still ahead.
+  next_inode: Size = 0,
+  end_inode: Size = 0,
+
+  // For each of those that has grown, how much of it has to be read.
+  limits: List<Size>,
+  visit: Visit? = none,
+}
+
+pub fn Salvage.new(inode_count: Size) -> Salvage {
+  Salvage { limits: List.filled(inode_count, no_limit) }
+}
+
+pub fn Salvage.is_running(self) -> Bool { @visit is not none or @next_inode < @end_inode }
+
+pub fn Salvage.request(edit self, directory: Node) {
+  @is_due = true
+  @directory = directory
+}
+
+pub fn Salvage.begin(edit self, volume: Inodes) {
+  @is_due = false
+  @next_inode = 0
+  @end_inode = volume.all.size
+}
+
+// Call this before an inode gains a name or a block.
+pub fn Salvage.before_growth(edit self, volume: Inodes, inode: Size) {
+  if @next_inode <= inode < @end_inode {
+    @limits[inode] = min(@limits[inode], volume.length(inode))
+  }
+}
+
+// Makes one read, and returns the job that it calls for.
+pub fn Salvage.read_next(edit self, volume: Inodes) -> Job? {
+  require @is_running()
+
+  edit visit = @visit else return @enter(volume)
+  if visit.done < visit.length and volume.is_directory(visit.node) {
+    return visit.read_name(volume)
+  }
+
+  @visit = none
+  none
+}
+
+fn Salvage.enter(edit self, volume: Inodes) -> Job? {
+  inode = @next_inode
+  @next_inode += 1
+  length = min(volume.length(inode), replace(edit @limits[inode], no_limit))
+  if length > 0 { @visit = Visit { node: volume.node_at(inode), length } }
+  none
+}
+
+// Names are read from last to first, since a removal moves the last one into the gap.
+fn Visit.read_name(edit self, volume: Inodes) -> Job? {
+  @done += 1
+  slot = @length - @done
+  :directory(directory) = volume.all[@node.index] else panic("callers look the directory up")
+  if slot >= directory.entries.size {
+    // The directory has shrunk since the salvage entered it.
+    @done = @length - directory.entries.size
+    return none
+  }
+
+  if volume.has(directory.entries.value_at(slot)) { return none }
+  :remove_name(@node, directory.entries.key_at(slot))
+}
