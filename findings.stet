@@ -2,7 +2,7 @@
 // those of a salvage's last phase, which say what it has just done.
 
 import ./free_map { Run }
-import ./inodes { Node }
+import ./inodes { Node, Refusal }
 
 pub data Mismatch { recorded: Int, actual: Int }
 
@@ -19,13 +19,15 @@ pub type Finding
     | dead_names(Int)
     // These are what a salvage did about that harm.
     | name_removed(Node, Text)
+    | adopted(Node)
+    | left(Node, Refusal)
 
 // A finding that isn't corrected is reported by every check, until someone deals with it.
 pub fn Finding.is_corrected(self) -> Bool {
   match self {
     :link_count(_, _) | :free_blocks(_) | :marked_free(_) | :leaked(_) => true
-    :name_removed(_, _) => true
-    :orphan(_) | :shared(_) | :dead_names(_) => false
+    :name_removed(_, _) | :adopted(_) => true
+    :orphan(_) | :shared(_) | :dead_names(_) | :left(_, _) => false
   }
 }
 
@@ -40,6 +42,8 @@ pub Finding is Shown {
       :shared(run) => "{describe(run)}: given out more than once, so data was overwritten"
       :dead_names(count) => "{count.with_noun("name", "names")} left behind by a freed file"
       :name_removed(directory, name) => "{directory}: removed the dead name \"{name}\""
+      :adopted(file) => "{file}: had no name, and now has one"
+      :left(file, refusal) => "{file}: not salvaged: {refusal}"
     }
   }
 }

@@ -6,10 +6,11 @@
 // and callers can't make it longer.
 
 import ./inodes { Inodes, Node }
+import ./tables { Tables }
 
 const no_limit: Size = Size.largest()
 
-pub type Job = remove_name(Node, Text)
+pub type Job = remove_name(Node, Text) | adopt(Node)
 
 // The salvage has been through `done` of a directory's first `length` names.
 data Visit { node: Node, length: Size, done: Size = 0 }
@@ -19,7 +20,7 @@ pub type Salvage {
   pub readonly is_due: Bool = false,
 
   // Where orphans go.
-  directory: Node = inodes.root,
+  pub readonly directory: Node = inodes.root,
 
   // The inodes that are still ahead.
   next_inode: Size = 0,
@@ -55,10 +56,10 @@ pub fn Salvage.before_growth(edit self, volume: Inodes, inode: Size) {
 }
 
 // Makes one read, and returns the job that it calls for.
-pub fn Salvage.read_next(edit self, volume: Inodes) -> Job? {
+pub fn Salvage.read_next(edit self, volume: Inodes, live: Tables) -> Job? {
   require @is_running()
 
-  edit visit = @visit else return @enter(volume)
+  edit visit = @visit else return @enter(volume, live)
   if visit.done < visit.length and volume.is_directory(visit.node) {
     return visit.read_name(volume)
   }
@@ -67,12 +68,13 @@ pub fn Salvage.read_next(edit self, volume: Inodes) -> Job? {
   none
 }
 
-fn Salvage.enter(edit self, volume: Inodes) -> Job? {
+fn Salvage.enter(edit self, volume: Inodes, live: Tables) -> Job? {
   inode = @next_inode
   @next_inode += 1
   length = min(volume.length(inode), replace(edit @limits[inode], no_limit))
-  if length > 0 { @visit = Visit { node: volume.node_at(inode), length } }
-  none
+  node = volume.node_at(inode)
+  if length > 0 { @visit = Visit { node, length } }
+  if volume.all[inode] is :file(_) and live.links[inode] == 0 { :adopt(node) } else { none }
 }
 
 // Names are read from last to first, since a removal moves the last one into the gap.

@@ -1,6 +1,6 @@
 // What a salvage does about each kind of harm.
 
-import ../repair { Finding, Geometry, Node, Phase, Volume, root }
+import ../repair { Finding, Geometry, Mismatch, Node, Phase, Volume, root }
 
 // Returns a new volume, its directory lost, and its empty files a and b.
 fn new_volume(block_count: Int = 4) -> (Volume, Node, Node, Node) {
@@ -38,6 +38,12 @@ fn names_in(volume: Volume, directory: Node) -> List<Text> {
 // Frees a file, by removing a name of its in the root, and leaves its other names dead.
 fn kill(edit volume: Volume, name: Str) {
   volume.damage(:link_count(volume.lookup(root, name), 1))
+  volume.remove(root, name)
+}
+
+// Removes a file's only name, which is in the root, and leaves it an orphan.
+fn make_orphan(edit volume: Volume, name: Str) {
+  volume.damage(:link_count(volume.lookup(root, name), 2))
   volume.remove(root, name)
 }
 
@@ -94,5 +100,84 @@ test "a dead name is found wherever a removal moves it" {
   expect names_in(volume, root) == ["b", "lost", "new"]
 }
 
-expect "{Finding.name_removed(root, "copy")}" == `inode 0: removed the dead name "copy"`
-expect Finding.name_removed(root, "copy").is_corrected()
+test "a dead name is removed and an orphan is adopted" {
+  var (volume, lost, a, b) = new_volume()
+  volume.link(root, "copy", a)
+  kill(edit volume, "a")
+  expect volume.create_file(root, "c").index == a.index
+  volume.append(b, "KES 900")
+  make_orphan(edit volume, "b")
+  expect salvage(edit volume, lost) == [
+    :dead_names(1),
+    :link_count(b, Mismatch { recorded: 1, actual: 0 }),
+    :orphan(b),
+    :name_removed(root, "copy"),
+    :adopted(b),
+  ]
+
+  expect names_in(volume, root) == ["c", "lost"] and volume.list(lost) == [("inode 3", b)]
+  expect volume.read(b).utf8() == "KES 900" and volume.link_count(b) == 1
+  expect check(edit volume).is_empty()
+}
+
+// Returns a volume whose salvage has just reported that b is an orphan, with lost and b.
+fn orphan_just_reported() -> (Volume, Node, Node) {
+  var (volume, lost, _, b) = new_volume()
+  volume.append(b, "KES 900")
+  make_orphan(edit volume, "b")
+  volume.start_salvage(lost)
+  while not volume.step(1).findings.has(:orphan(b)) { expect volume.is_checking() }
+  (volume, lost, b)
+}
+
+test "an orphan that's linked after it was reported gets no second name" {
+  var (volume, _, b) = orphan_just_reported()
+  volume.link(root, "kept", b)
+  expect finish(edit volume).is_empty() and volume.link_count(b) == 1
+}
+
+test "a file that takes a discarded orphan's inode isn't adopted" {
+  var (volume, lost, b) = orphan_just_reported()
+  volume.discard(b)
+  expect volume.create_file(root, "c").index == b.index
+  expect finish(edit volume).is_empty() and volume.list(lost).is_empty()
+}
+
+test "an orphan never replaces a name, and a later salvage tries again" {
+  var (volume, lost, b) = orphan_just_reported()
+  other = volume.create_file(lost, "inode 3")
+  expect finish(edit volume) == [:left(b, :name_taken)]
+  expect volume.read(b).utf8() == "KES 900" and volume.lookup(lost, "inode 3") == other
+  expect salvage(edit volume, root) == [:orphan(b), :adopted(b)]
+}
+
+test "an orphan is left if its directory is gone, even if another has taken that inode" {
+  var (volume, lost, b) = orphan_just_reported()
+  volume.remove(root, "lost")
+  if each(false, true) {
+    expect volume.create_directory(root, "lost").index == lost.index
+  }
+
+  expect finish(edit volume) == [:left(b, :gone)]
+  expect volume.read(b).utf8() == "KES 900"
+}
+
+test "a dead name doesn't keep an orphan out, whichever is reached first" {
+  var (volume, early, a, b) = new_volume()
+  lost = each(early, volume.create_directory(root, "late"))
+  volume.link(lost, "inode 3", a)
+  kill(edit volume, "a")
+  make_orphan(edit volume, "b")
+  expect salvage(edit volume, lost)[3..] == [:name_removed(lost, "inode 3"), :adopted(b)]
+  expect volume.list(lost) == [("inode 3", b)]
+}
+
+test "a salvage's findings have their texts, and all but :left are corrections" {
+  (_, _, a, b) = new_volume()
+  findings: List<Finding> = [:name_removed(root, "copy"), :adopted(b), :left(a, :no_space)]
+  expect findings.map(found => ("{found}", found.is_corrected())) == [
+    (`inode 0: removed the dead name "copy"`, true),
+    ("inode 3: had no name, and now has one", true),
+    ("inode 2: not salvaged: the volume has too few free blocks", false),
+  ]
+}
