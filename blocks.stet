@@ -1,4 +1,4 @@
-// The bytes in the volume's blocks. A check never touches them.
+// The bytes in the volume's blocks. A check never touches them, but a salvage does.
 //
 // A damaged free map can give a block to several owners, who then write over each other. So each
 // block remembers who wrote to it last, and is copied for that owner before another one writes. An
@@ -168,6 +168,12 @@ pub fn Blocks.write_end(edit self, volume: Inodes, inode: Size, bytes: [u8]) {
       end = @block_size
     }
   }
+}
+
+// Writes to a block what its owner wrote there, and drops the original that's no longer needed.
+pub fn Blocks.put_back(edit self, volume: Inodes, owner: Owner, block: Size) {
+  bytes = @originals.swap_remove(owner) else return
+  @write(volume, owner, block, 0, bytes)
 }
 
 // Drops the originals of blocks that a file has let go of.

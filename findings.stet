@@ -20,13 +20,14 @@ pub type Finding
     // These are what a salvage did about that harm.
     | name_removed(Node, Text)
     | adopted(Node)
+    | restored(Node)
     | left(Node, Refusal)
 
 // A finding that isn't corrected is reported by every check, until someone deals with it.
 pub fn Finding.is_corrected(self) -> Bool {
   match self {
     :link_count(_, _) | :free_blocks(_) | :marked_free(_) | :leaked(_) => true
-    :name_removed(_, _) | :adopted(_) => true
+    :name_removed(_, _) | :adopted(_) | :restored(_) => true
     :orphan(_) | :shared(_) | :dead_names(_) | :left(_, _) => false
   }
 }
@@ -43,6 +44,7 @@ pub Finding is Shown {
       :dead_names(count) => "{count.with_noun("name", "names")} left behind by a freed file"
       :name_removed(directory, name) => "{directory}: removed the dead name \"{name}\""
       :adopted(file) => "{file}: had no name, and now has one"
+      :restored(file) => "{file}: its overwritten bytes were put back"
       :left(file, refusal) => "{file}: not salvaged: {refusal}"
     }
   }

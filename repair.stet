@@ -596,6 +596,7 @@ fn Volume.add_run(edit self, file: Node, run: Run) {
   }
 
   @checker.before_growth(@inodes, file.index)
+  @salvage.before_growth(@inodes, file.index)
   place = @inodes.push_run(file.index, run)
   @checker.apply(@inodes, edit @tables, :added(place, :run(run)))
 }

@@ -5,15 +5,25 @@
 // or stays at its position in its file. So the salvage skips whatever is added once it has begun,
 // and callers can't make it longer.
 
-import ./inodes { Inodes, Node }
+import ./blocks { Blocks }
+import ./findings { Finding }
+import ./inodes { Inodes, Node, Owner }
 import ./tables { Tables }
 
 const no_limit: Size = Size.largest()
 
-pub type Job = remove_name(Node, Text) | adopt(Node)
+pub type Job = remove_name(Node, Text) | adopt(Node) | put_back(Owner, Size) | report(Finding)
 
-// The salvage has been through `done` of a directory's first `length` names.
-data Visit { node: Node, length: Size, done: Size = 0 }
+// The salvage has been through `done` of an inode's first `length` names or blocks.
+data Visit {
+  node: Node,
+  length: Size,
+  done: Size = 0,
+  has_put_back: Bool = false,
+
+  // The file's first wrong block that couldn't be put right.
+  first_left_wrong: Owner? = none,
+}
 
 pub type Salvage {
   // It's waiting for a check's report to end.
@@ -51,21 +61,24 @@ pub fn Salvage.begin(edit self, volume: Inodes) {
 // Call this before an inode gains a name or a block.
 pub fn Salvage.before_growth(edit self, volume: Inodes, inode: Size) {
   if @next_inode <= inode < @end_inode {
-    @limits[inode] = min(@limits[inode], volume.length(inode))
+    // An append that moves a file's tail has just let go of its last block, so allow for that.
+    @limits[inode] = min(@limits[inode], volume.length(inode) + 1)
   }
 }
 
 // Makes one read, and returns the job that it calls for.
-pub fn Salvage.read_next(edit self, volume: Inodes, live: Tables) -> Job? {
+pub fn Salvage.read_next(edit self, volume: Inodes, store: Blocks, live: Tables) -> Job? {
   require @is_running()
 
   edit visit = @visit else return @enter(volume, live)
-  if visit.done < visit.length and volume.is_directory(visit.node) {
-    return visit.read_name(volume)
+  if visit.done < visit.length and volume.has(visit.node) {
+    if volume.is_directory(visit.node) { return visit.read_name(volume) }
+    return visit.read_block(volume, store, live)
   }
 
+  job: Job? = if visit.has_restored(volume, store) { :report(:restored(visit.node)) } else { none }
   @visit = none
-  none
+  job
 }
 
 fn Salvage.enter(edit self, volume: Inodes, live: Tables) -> Job? {
@@ -90,4 +103,36 @@ fn Visit.read_name(edit self, volume: Inodes) -> Job? {
 
   if volume.has(directory.entries.value_at(slot)) { return none }
   :remove_name(@node, directory.entries.key_at(slot))
+}
+
+fn Visit.read_block(edit self, volume: Inodes, store: Blocks, live: Tables) -> Job? {
+  owner = Owner { inode: @node.index, position: @done }
+  block = volume.find_block(owner) else {
+    // The file has shrunk since the salvage entered it.
+    @done = @length
+    return none
+  }
+
+  @done += 1
+  is_wrong = is_wrong_now(volume, store, owner)
+  if live.free_map.is_shared(block) {
+    if is_wrong and @first_left_wrong is none { @first_left_wrong = owner }
+    return none
+  }
+
+  if is_wrong { @has_put_back = true }
+  if store.originals.has(owner) { :put_back(owner, block) } else { none }
+}
+
+// Wrong bytes that were left may have been truncated away since. If the first have, they all have.
+fn Visit.has_restored(self, volume: Inodes, store: Blocks) -> Bool {
+  @has_put_back
+    and volume.has(@node)
+    and not (@first_left_wrong is some(owner) and is_wrong_now(volume, store, owner))
+}
+
+fn is_wrong_now(volume: Inodes, store: Blocks, owner: Owner) -> Bool {
+  volume.all[owner.inode] is :file(file)
+    and file.find_block(owner.position) is some(block)
+    and store.is_wrong(owner, block, file.size)
 }

@@ -5,7 +5,7 @@ part of repair
 fn Volume.step_salvage(edit self, budget: Budget) -> Progress {
   var reads = 0, found = List<Finding>()
   while reads < budget and @salvage.is_running() {
-    if @salvage.read_next(@inodes, @tables) is some(job) { @do_job(job, edit found) }
+    if @salvage.read_next(@inodes, @blocks, @tables) is some(job) { @do_job(job, edit found) }
     reads += 1
   }
 
@@ -16,6 +16,8 @@ fn Volume.do_job(edit self, job: Job, edit found: List<Finding>) {
   match job {
     :remove_name(directory, name) => @remove_dead_name(directory, name, edit found)
     :adopt(file) => @adopt(file, edit found) catch refusal { found.push(:left(file, refusal)) }
+    :put_back(owner, block) => @blocks.put_back(@inodes, owner, block)
+    :report(finding) => found.push(finding)
   }
 }
 

@@ -56,7 +56,7 @@ pub spec fn Snapshot.bears_out(self, finding: Finding) -> Bool {
     :dead_names(names) => names == @dead_names() and names > 0
 
     // A salvage's own findings have no place in a report.
-    :name_removed(_, _) | :adopted(_) | :left(_, _) => false
+    :name_removed(_, _) | :adopted(_) | :restored(_) | :left(_, _) => false
   }
 }
 
@@ -100,7 +100,7 @@ spec fn Fault.is_told_by(self, finding: Finding) -> Bool {
     :marked_free(run) => self is :marked_free(block) and run.has(block)
     :leaked(run) => self is :leaked(block) and run.has(block)
     :shared(run) => self is :shared(block) and run.has(block)
-    :name_removed(_, _) | :adopted(_) | :left(_, _) => false
+    :name_removed(_, _) | :adopted(_) | :restored(_) | :left(_, _) => false
   }
 }
 

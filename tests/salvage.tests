@@ -11,6 +11,15 @@ fn new_volume(block_count: Int = 4) -> (Volume, Node, Node, Node) {
   (volume, lost, a, b)
 }
 
+// Returns the same, once b's "KES 900" has overwritten a's "KES 500".
+fn clash(block_count: Int = 4) -> (Volume, Node, Node, Node) {
+  var (volume, lost, a, b) = new_volume(block_count)
+  volume.append(a, "KES 500")
+  volume.damage(:flip_block(0))
+  volume.append(b, "KES 900")
+  (volume, lost, a, b)
+}
+
 fn finish(edit volume: Volume) -> List<Finding> {
   var report = List<Finding>()
   while volume.is_checking() { report.append(volume.step(3).findings) }
@@ -172,12 +181,47 @@ test "a dead name doesn't keep an orphan out, whichever is reached first" {
   expect volume.list(lost) == [("inode 3", b)]
 }
 
+test "wrong bytes in a block that's no longer shared are put back with no block free" {
+  var (volume, lost, a, _) = clash(block_count: 2)
+  volume.remove(root, "b")
+  _ = check(edit volume)
+  c = volume.create_file(root, "c")
+  volume.append(c, "KES 700")
+  expect volume.free_blocks() == 0 and salvage(edit volume, lost) == [:restored(a)]
+  expect volume.read(a).utf8() == "KES 500" and volume.read(c).utf8() == "KES 700"
+  expect volume.blocks.originals.is_empty()
+}
+
+test "a file whose wrong bytes were truncated away isn't reported, and its copy is dropped" {
+  var (volume, lost, a, _) = clash()
+  volume.remove(root, "b")
+  volume.truncate(a, 4)
+  _ = check(edit volume)
+  expect salvage(edit volume, lost).is_empty() and volume.blocks.originals.is_empty()
+  expect volume.read(a).utf8() == "KES "
+}
+
+test "wrong bytes that an append moves ahead of the salvage are put back" {
+  var (volume, lost, a, b) = clash()
+  volume.start_salvage(lost)
+  step_to(edit volume, :salvaging)
+  volume.append(a, "0; KES 1")
+  expect finish(edit volume) == [:restored(a)]
+  expect volume.read(a).utf8() == "KES 5000; KES 1" and volume.read(b).utf8() == "KES 900"
+}
+
 test "a salvage's findings have their texts, and all but :left are corrections" {
   (_, _, a, b) = new_volume()
-  findings: List<Finding> = [:name_removed(root, "copy"), :adopted(b), :left(a, :no_space)]
+  findings: List<Finding> = [
+    :name_removed(root, "copy"),
+    :adopted(b),
+    :restored(a),
+    :left(a, :no_space),
+  ]
   expect findings.map(found => ("{found}", found.is_corrected())) == [
     (`inode 0: removed the dead name "copy"`, true),
     ("inode 3: had no name, and now has one", true),
+    ("inode 2: its overwritten bytes were put back", true),
     ("inode 2: not salvaged: the volume has too few free blocks", false),
   ]
 }
