@@ -46,8 +46,8 @@ fn File.find_slot(self, position: Size) -> Size {
 pub fn File.push_run(edit self, run: Run) {
   claim @extends(old self, Extent { start: (old self).block_count(), run })
 
-  if edit @extents.last() is some(last) and last.run.is_followed_by(run) {
-    last.run = Run { first: last.run.first, count: last.run.count + run.count }
+  if edit @extents.last() is some(last) and last.run.joined(run) is some(longer) {
+    last.run = longer
   } else {
     @extents.push(Extent { start: @block_count(), run })
   }
@@ -64,6 +64,37 @@ pub fn File.pop_run(edit self, limit: Size) -> Extent {
   (kept, taken) = last.split(last.end() - limit)
   @extents.push(kept)
   taken
+}
+
+// Puts a run of one block in place of the block at a position. Returns how many extents that
+// shifted along the list.
+pub fn File.replace_block(edit self, position: Size, run: Run) -> Int {
+  require position < @block_count() and run.count == 1
+
+  shifted = @split_at(position) + @split_at(position + 1)
+  slot = @find_slot(position)
+  @extents[slot].run = run
+  shifted + @join_to_previous(slot)
+}
+
+// Makes a run begin at a position, unless the file ends there.
+fn File.split_at(edit self, position: Size) -> Size {
+  if position >= @block_count() { return 0 }
+  slot = @find_slot(position)
+  if @extents[slot].start == position { return 0 }
+  (before, after) = @extents[slot].split(position)
+  @extents[slot] = before
+  @extents.insert(slot + 1, after)
+  @extents.size - slot - 2
+}
+
+// This keeps a file that moves a block at a time from ending up with a run for each.
+fn File.join_to_previous(edit self, slot: Size) -> Size {
+  if slot == 0 { return 0 }
+  run = @extents[slot - 1].run.joined(@extents[slot].run) else return 0
+  @extents[slot - 1].run = run
+  @extents.remove(slot)
+  @extents.size - slot
 }
 
 // Returns the blocks before a position, and the rest.

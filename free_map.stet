@@ -15,9 +15,10 @@ internal fn Run.word(self) -> Size { Int(@first) / word_bits }
 
 pub fn Run.end(self) -> Size { Int(@first) + @count }
 
-// Says whether the two make one run.
-internal fn Run.is_followed_by(self, next: Run) -> Bool {
-  @word() == next.word() and @end() == next.first
+// Returns the run that the two make, if they make one.
+internal fn Run.joined(self, next: Run) -> Run? {
+  if @word() != next.word() or @end() != next.first { return none }
+  Run { first: @first, count: @count + next.count }
 }
 
 internal spec fn Run.has(self, block: Int) -> Bool { @first <= block < @first + @count }
