@@ -170,10 +170,11 @@ pub fn Blocks.write_end(edit self, volume: Inodes, inode: Size, bytes: [u8]) {
   }
 }
 
-// Writes to a block what its owner wrote there, and drops the original that's no longer needed.
-pub fn Blocks.put_back(edit self, volume: Inodes, owner: Owner, block: Size) {
-  bytes = @originals.swap_remove(owner) else return
-  @write(volume, owner, block, 0, bytes)
+// Gives the block `to` what an owner wrote to the block `from`, which may be the same one. Its
+// original is then no longer needed.
+pub fn Blocks.put_back(edit self, volume: Inodes, owner: Owner, from: Size, to: Size) {
+  bytes = @originals.swap_remove(owner) else copy @contents(from)
+  @write(volume, owner, to, 0, bytes)
 }
 
 // Drops the originals of blocks that a file has let go of.

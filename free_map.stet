@@ -254,7 +254,7 @@ spec fn FreeMap.words_between(self, from: Int, to: Int) -> Int {
 }
 
 // The last word may have bits that stand for no block.
-fn FreeMap.free_in(self, word: Size) -> u64 {
+pub fn FreeMap.free_in(self, word: Size) -> u64 {
   claim every block: Size {
     if block / word_bits == word { has_bit(result, block % word_bits) == @is_free(block) }
   }

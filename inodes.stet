@@ -95,8 +95,8 @@ pub type Inodes {
       }
     }
   }
-  claim every method except [add_entry, push_run] { @has_not_grown(old self) }
-  claim every method except [allocate, free, push_run, pop_run, set_size] {
+  claim every method except [add_entry, push_run, replace_block] { @has_not_grown(old self) }
+  claim every method except [allocate, free, push_run, pop_run, replace_block, set_size] {
     @has_same_files(old self)
   }
 
@@ -431,6 +431,12 @@ pub fn Inodes.pop_run(edit self, inode: Size, limit: Size) -> (Place, Extent) {
   :file(file) = edit @all[inode] else panic("callers look the file up")
   place = Place { inode, slot: file.extents.size - 1 }
   (place, file.pop_run(limit))
+}
+
+// Gives an owner another block. Returns how many extents that shifted along its file's list.
+pub fn Inodes.replace_block(edit self, owner: Owner, run: Run) -> Int {
+  :file(file) = edit @all[owner.inode] else panic("callers look the file up")
+  file.replace_block(owner.position, run)
 }
 
 pub fn Inodes.set_size(edit self, inode: Size, size: Size) {

@@ -427,6 +427,7 @@ pub fn Volume.damage(edit self, fault: Damage) fails Refusal {
     :flip_block(block) => {
       @checker.before_block_fault(@tables, block)
       @tables.free_map.flip(block)
+      @salvage.after_word_change(@tables.free_map, block / free_map.word_bits)
     }
     :free_blocks(count) => @tables.free_map.free_count = count
   }
@@ -599,6 +600,7 @@ fn Volume.add_run(edit self, file: Node, run: Run) {
   @salvage.before_growth(@inodes, file.index)
   place = @inodes.push_run(file.index, run)
   @checker.apply(@inodes, edit @tables, :added(place, :run(run)))
+  @salvage.after_word_change(@tables.free_map, run.word())
 }
 
 // Lets go of at most `limit` blocks from the end of a file, and returns them.
@@ -610,6 +612,7 @@ fn Volume.remove_run(edit self, file: Node, limit: Size) -> Run {
 
   (place, extent) = @inodes.pop_run(file.index, limit)
   @checker.apply(@inodes, edit @tables, :removed(place, :run(extent.run)))
+  @salvage.after_word_change(@tables.free_map, extent.run.word())
   @blocks.release(file.index, extent)
   extent.run
 }

@@ -7,12 +7,20 @@
 
 import ./blocks { Blocks }
 import ./findings { Finding }
+import ./free_map { FreeMap, Run }
 import ./inodes { Inodes, Node, Owner }
+import ./search { Search }
 import ./tables { Tables }
 
 const no_limit: Size = Size.largest()
 
-pub type Job = remove_name(Node, Text) | adopt(Node) | put_back(Owner, Size) | report(Finding)
+pub type Job =
+  | remove_name(Node, Text)
+  | adopt(Node)
+  // These two give an owner and its block. A move gives the free block to go to as well.
+  | put_back(Owner, Size)
+  | move(Owner, Size, Run)
+  | report(Finding)
 
 // The salvage has been through `done` of an inode's first `length` names or blocks.
 data Visit {
@@ -20,6 +28,7 @@ data Visit {
   length: Size,
   done: Size = 0,
   has_put_back: Bool = false,
+  has_left_shared: Bool = false,
 
   // The file's first wrong block that couldn't be put right.
   first_left_wrong: Owner? = none,
@@ -39,6 +48,7 @@ pub type Salvage {
   // For each of those that has grown, how much of it has to be read.
   limits: List<Size>,
   visit: Visit? = none,
+  pub readonly search: Search = Search(),
 }
 
 pub fn Salvage.new(inode_count: Size) -> Salvage {
@@ -66,14 +76,27 @@ pub fn Salvage.before_growth(edit self, volume: Inodes, inode: Size) {
   }
 }
 
+// Call this once a word of the free map has changed.
+pub fn Salvage.after_word_change(edit self, map: FreeMap, word: Size) {
+  @search.after_change(map, word)
+}
+
 // Makes one read, and returns the job that it calls for.
 pub fn Salvage.read_next(edit self, volume: Inodes, store: Blocks, live: Tables) -> Job? {
   require @is_running()
 
-  edit visit = @visit else return @enter(volume, live)
+  job = if @visit is none { @enter(volume, live) } else { @go_on(volume, store, live) }
+
+  // A search that has passed nothing costs the calls nothing.
+  if not @is_running() { @search = Search() }
+  job
+}
+
+fn Salvage.go_on(edit self, volume: Inodes, store: Blocks, live: Tables) -> Job? {
+  edit visit = @visit else panic("callers see that it has entered an inode")
   if visit.done < visit.length and volume.has(visit.node) {
     if volume.is_directory(visit.node) { return visit.read_name(volume) }
-    return visit.read_block(volume, store, live)
+    return visit.read_block(volume, store, live.free_map, edit @search)
   }
 
   job: Job? = if visit.has_restored(volume, store) { :report(:restored(visit.node)) } else { none }
@@ -105,7 +128,15 @@ fn Visit.read_name(edit self, volume: Inodes) -> Job? {
   :remove_name(@node, directory.entries.key_at(slot))
 }
 
-fn Visit.read_block(edit self, volume: Inodes, store: Blocks, live: Tables) -> Job? {
+// Each owner that finds its block shared moves, so the last one to be reached is the one that
+// stays.
+fn Visit.read_block(
+  edit self,
+  volume: Inodes,
+  store: Blocks,
+  map: FreeMap,
+  edit search: Search,
+) -> Job? {
   owner = Owner { inode: @node.index, position: @done }
   block = volume.find_block(owner) else {
     // The file has shrunk since the salvage entered it.
@@ -113,15 +144,30 @@ fn Visit.read_block(edit self, volume: Inodes, store: Blocks, live: Tables) -> J
     return none
   }
 
-  @done += 1
   is_wrong = is_wrong_now(volume, store, owner)
-  if live.free_map.is_shared(block) {
-    if is_wrong and @first_left_wrong is none { @first_left_wrong = owner }
-    return none
+  if not map.is_shared(block) {
+    @pass_mended(is_wrong)
+    return if store.originals.has(owner) { :put_back(owner, block) } else { none }
   }
 
-  if is_wrong { @has_put_back = true }
-  if store.originals.has(owner) { :put_back(owner, block) } else { none }
+  match search.next(map) {
+    // The next read comes back to this block.
+    :not_yet => none
+    :block(run) => {
+      @pass_mended(is_wrong)
+      :move(owner, block, run)
+    }
+    :full => {
+      @done += 1
+      if is_wrong and @first_left_wrong is none { @first_left_wrong = owner }
+      if replace(edit @has_left_shared, true) { none } else { :report(:left(@node, :no_space)) }
+    }
+  }
+}
+
+fn Visit.pass_mended(edit self, was_wrong: Bool) {
+  @done += 1
+  if was_wrong { @has_put_back = true }
 }
 
 // Wrong bytes that were left may have been truncated away since. If the first have, they all have.

@@ -1,6 +1,9 @@
 // What a salvage does about each kind of harm.
 
-import ../repair { Finding, Geometry, Mismatch, Node, Phase, Volume, root }
+import ../repair { Finding, Geometry, Mismatch, Node, Phase, Run, Volume, root }
+import ./calls
+
+const block_0 = Run { first: 0, count: 1 }
 
 // Returns a new volume, its directory lost, and its empty files a and b.
 fn new_volume(block_count: Int = 4) -> (Volume, Node, Node, Node) {
@@ -208,6 +211,109 @@ test "wrong bytes that an append moves ahead of the salvage are put back" {
   volume.append(a, "0; KES 1")
   expect finish(edit volume) == [:restored(a)]
   expect volume.read(a).utf8() == "KES 5000; KES 1" and volume.read(b).utf8() == "KES 900"
+}
+
+test "an overwritten receipt is given back by a salvage, and not by a check" {
+  var (volume, lost, a, b) = clash()
+  var checked = copy volume
+  _ = check(edit checked)
+  expect checked.read(a) fails :overwritten
+
+  expect salvage(edit volume, lost)
+    == [:free_blocks(Mismatch { recorded: 2, actual: 3 }), :shared(block_0), :restored(a)]
+  expect volume.read(a).utf8() == "KES 500" and volume.read(b).utf8() == "KES 900"
+  expect volume.free_blocks() == 2 and check(edit volume).is_empty()
+}
+
+test "a shared block is left while there's no room, and a later salvage tries again" {
+  var (volume, lost, a, b) = clash(block_count: 2)
+  _ = check(edit volume)
+  volume.append(volume.create_file(root, "c"), "KES 700")
+  expect salvage(edit volume, lost) == [:shared(block_0), :left(a, :no_space), :left(b, :no_space)]
+  expect volume.read(a) fails :overwritten
+  expect volume.read(b).utf8() == "KES 900"
+
+  volume.remove(root, "c")
+  expect salvage(edit volume, lost) == [:shared(block_0), :restored(a)]
+  expect volume.read(a).utf8() == "KES 500" and volume.read(b).utf8() == "KES 900"
+  expect volume.free_blocks() == 0 and check(edit volume).is_empty()
+}
+
+test "a block moves from the middle of a file, or is put back after an append has moved it" {
+  var (volume, lost, a, b) = new_volume(block_count: 8)
+  volume.append(a, "KES 100;KES 200;KES 300;")
+  volume.damage(:flip_block(1))
+  volume.append(b, "KES 900")
+  volume.start_salvage(lost)
+  step_to(edit volume, :reporting)
+  is_edited = each(false, true)
+  if is_edited {
+    volume.truncate(a, 13)
+    volume.append(a, "50;")
+  }
+
+  var report = List<Finding>()
+  while volume.is_checking() {
+    report.append(volume.step(1).findings)
+    expect volume.read(b).utf8() == "KES 900"
+  }
+
+  expect report == [:shared(Run { first: 1, count: 1 }), :restored(a)]
+  if is_edited {
+    expect volume.read(a).utf8() == "KES 100;KES 250;" and volume.free_blocks() == 5
+  } else {
+    expect volume.read(a).utf8() == "KES 100;KES 200;KES 300;" and volume.free_blocks() == 4
+    expect calls.blocks_of(volume, a) == [0, 3, 2] and calls.blocks_of(volume, b) == [1]
+  }
+}
+
+test "a file that wrote over itself is restored once" {
+  var (volume, lost, a, _) = new_volume()
+  volume.append(a, "KES 500;")
+  volume.damage(:flip_block(0))
+  volume.append(a, "KES 900;")
+  expect salvage(edit volume, lost)[1..] == [:shared(block_0), :restored(a)]
+  expect volume.read(a).utf8() == "KES 500;KES 900;" and volume.free_blocks() == 2
+}
+
+test "a file that's only partly put back is restored just if the rest is truncated away in time" {
+  var (volume, lost, a, b) = new_volume()
+  volume.append(a, "KES 100;KES 200;KES 300;")
+  for block in 0..3 { volume.damage(:flip_block(u32(block))) }
+  volume.damage(:free_blocks(4))
+  volume.append(b, "KES 700;KES 800;KES 900;")
+  volume.start_salvage(lost)
+  while not volume.step(1).findings.has(:left(a, :no_space)) { expect volume.is_checking() }
+
+  size = each(24, 13, 12)
+  volume.truncate(a, size)
+  expect finish(edit volume)
+    == if size == 12 { [:restored(a), :left(b, :no_space)] } else { [:left(b, :no_space)] }
+}
+
+test "a block that's freed behind the search for space is found, unless it's taken again" {
+  var (volume, lost, a, b) = clash(block_count: 200)
+  _ = check(edit volume)
+  early = volume.create_file(root, "early")
+  late = volume.create_file(root, "late")
+  volume.append(early, "x")
+  volume.append(late, "x".repeat(8 * 197))
+  volume.start_salvage(lost)
+  while volume.salvage.search.passed < 2 { _ = volume.step(1) }
+
+  volume.append(late, "x")
+  volume.truncate(early, 0)
+  match each(0..3) {
+    0 => {
+      expect finish(edit volume) == [:restored(a)] and calls.blocks_of(volume, a) == [1]
+      return
+    }
+    1 => volume.append(early, "x")
+    else => volume.damage(:flip_block(1))
+  }
+
+  volume.damage(:free_blocks(1))
+  expect finish(edit volume) == [:left(a, :no_space), :left(b, :no_space)]
 }
 
 test "a salvage's findings have their texts, and all but :left are corrections" {
