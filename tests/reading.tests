@@ -54,7 +54,7 @@ fn Ledger.expect_no_leak(self, volume: Volume) {
 }
 
 // Most calls change a file by a few bytes. Most bytes are 0, so an overwrite may change nothing.
-fn draw_call(edit rng: Rng, volume: Volume) -> Call {
+pub fn draw_call(edit rng: Rng, volume: Volume) -> Call {
   file = rng.choice(calls.nodes(volume).1) else return :create_file(root, "n0")
   match rng.below(8) {
     0..=3 => :append(file, List.filled_by(rng.below(10), _ => u8(rng.below(4) / 3)))
