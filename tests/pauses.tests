@@ -71,3 +71,69 @@ test "a step is short whatever faults and calls come before it" (seed: u64) {
     take_short_step(edit volume)
   }
 }
+
+test "a salvage's step is short however many copies, dead names and shared blocks there are" {
+  count = 2000
+  var volume =
+    Volume(Geometry { inode_count: 2 * count + 2, block_count: 2 * count, block_size: 16 })
+  files = List.filled_by(count, n => volume.create_file(root, "{n}"))
+  for file in files { volume.append(file, "KES 500") }
+  volume.append(volume.create_file(root, "filler"), "x".repeat(16 * count))
+  for n in 0..count { volume.damage(:flip_block(u32(n))) }
+  volume.damage(:free_blocks(count))
+  for n in 0..count {
+    volume.append(volume.create_file(root, "later {n}"), "KES 900")
+  }
+
+  volume.remove(root, "filler")
+  expect volume.blocks.originals.size == count
+
+  dead = volume.create_file(root, "dead")
+  for n in 0..count { volume.link(root, "dead {n}", dead) }
+  volume.damage(:link_count(dead, 1))
+  volume.remove(root, "dead")
+
+  volume.start_salvage(root)
+  while volume.is_checking() { take_short_step(edit volume) }
+  expect volume.list(root).size == 2 * count and volume.blocks.originals.is_empty()
+}
+
+test "a salvage's search for a free block takes a read for each word that it passes" {
+  words = 100
+  var volume = Volume(Geometry { inode_count: 4, block_count: 64 * words + 1, block_size: 1 })
+  volume.append(volume.create_file(root, "a"), "a")
+  volume.damage(:flip_block(0))
+  volume.append(volume.create_file(root, "b"), "b".repeat(64 * words))
+  volume.start_salvage(root)
+  while volume.phase() is not :salvaging { _ = volume.step(99) }
+
+  var reads = 0
+  while volume.free_blocks() > 0 { reads += volume.step(1).reads }
+  expect reads > words
+}
+
+test "a salvage's step ends early once it has shifted many of a scattered file's runs" {
+  runs = 4000
+  var volume = Volume(Geometry { inode_count: 4, block_count: 6 * runs, block_size: 1 })
+  a = volume.create_file(root, "a")
+  b = volume.create_file(root, "b")
+  for _ in 0..runs {
+    volume.append(a, "aa")
+    volume.append(b, "b")
+  }
+
+  // Once the rest has filled up, b takes the first block of each of a's runs.
+  volume.append(volume.create_file(root, "filler"), "x".repeat(3 * runs))
+  for run in 0..runs { volume.damage(:flip_block(u32(3 * run))) }
+  volume.damage(:free_blocks(runs))
+  volume.append(b, "b".repeat(runs))
+  volume.remove(root, "filler")
+
+  volume.start_salvage(root)
+  while volume.inodes.file(a).extents.size < runs + 100 {
+    expect volume.is_checking()
+    before = volume.inodes.file(a).extents.size
+    _ = volume.step(10)
+    expect volume.inodes.file(a).extents.size <= before + 1
+  }
+}

@@ -18,6 +18,7 @@ locked port Store = Volume {
   remove,
   rename,
   start_check,
+  start_salvage,
   step,
 }
 
@@ -33,8 +34,12 @@ fn run_till(till: Int, day: Node) {
 }
 
 fn run_check() -> List<Text> {
-  var report = List<Text>()
   Store.start_check()
+  finish()
+}
+
+fn finish() -> List<Text> {
+  var report = List<Text>()
   while Store.is_checking() {
     report.append(Store.step(1).findings.map(found => "{found}"))
   }
@@ -58,6 +63,35 @@ test "three tills and a checker run at the same time" {
     for till in 1..=3 {
       receipt = Store.lookup(day, "{till}")
       expect Store.read(receipt) == "KES {till}3".bytes and Store.link_count(receipt) == 1
+    }
+  })
+}
+
+test "three tills and a salvage run at the same time" {
+  var volume = Volume(Geometry { inode_count: 16, block_count: 32, block_size: 4 })
+  day = volume.create_directory(root, "day")
+  a = volume.create_file(root, "a")
+  b = volume.create_file(root, "b")
+  volume.append(a, "KES 500")
+  volume.damage(:flip_block(1))
+  volume.append(b, "900")
+  volume.damage(:link_count(b, 2))
+  volume.remove(root, "b")
+  simulate(only: [], () => with Store = copy volume {
+    Store.start_salvage(day)
+    reports = cores.map([0, 1, 2, 3], job => {
+      if job == 0 { return finish() }
+      run_till(job, day)
+      List<Text>()
+    })
+
+    expect reports[0].last_items(2)
+      == ["inode 2: its overwritten bytes were put back", "inode 3: had no name, and now has one"]
+    expect run_check().is_empty() and Store.free_blocks() == 32 - 3 * 2 - 3
+    expect Store.read(a).utf8() == "KES 500"
+      and Store.read(Store.lookup(day, "inode 3")).utf8() == "900"
+    for till in 1..=3 {
+      expect Store.read(Store.lookup(day, "{till}")) == "KES {till}3".bytes
     }
   })
 }
