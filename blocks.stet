@@ -129,6 +129,7 @@ pub fn Blocks.write_end(edit self, volume: Inodes, inode: Size, bytes: [u8]) {
   spec grown = volume.file_at(inode)
   spec start = grown.size - bytes.size
   claim @remember_all_but(old self, volume, inode)
+  claim if (old @originals).is_empty() and volume.has_sole_owners() { @originals.is_empty() }
   claim every earlier: List<u8> {
     if @fit(grown) and earlier.size == start and (old self).were_given(inode, grown, earlier, 0) {
       @were_given(inode, grown, earlier + bytes, 0)
@@ -152,6 +153,10 @@ pub fn Blocks.write_end(edit self, volume: Inodes, inode: Size, bytes: [u8]) {
         and 0 < end <= @block_size
       invariant if @fit(file) and left > 0 { start + left == @block_size * (position - 1) + end }
 
+      invariant if (old @originals).is_empty() and volume.has_sole_owners() {
+        @originals.is_empty()
+      }
+
       invariant left == bytes.size or end == @block_size
       invariant if @fit(file) { @were_given(inode, file, bytes[left..], start + left) }
       invariant every earlier: List<u8> {
@@ -173,6 +178,8 @@ pub fn Blocks.write_end(edit self, volume: Inodes, inode: Size, bytes: [u8]) {
 // Gives the block `to` what an owner wrote to the block `from`, which may be the same one. Its
 // original is then no longer needed.
 pub fn Blocks.put_back(edit self, volume: Inodes, owner: Owner, from: Size, to: Size) {
+  claim @has_put_back(old self, volume, owner, from, to)
+
   bytes = @originals.swap_remove(owner) else copy @contents(from)
   @write(volume, owner, to, 0, bytes)
 }
@@ -185,6 +192,8 @@ pub fn Blocks.release(edit self, inode: Size, extent: Extent) {
         or identical(@written(other, block), (old self).written(other, block))
     }
   }
+
+  claim if (old @originals).is_empty() { @originals.is_empty() }
 
   if @originals.is_empty() { return }
   for position in extent.start..extent.end() { @originals.swap_remove(Owner { inode, position }) }
@@ -202,6 +211,13 @@ fn Blocks.write(edit self, volume: Inodes, owner: Owner, block: Size, at: Size, 
   }
 
   claim @remember_others(old self, volume, owner)
+  claim appears_at(@lying(block), bytes, at)
+  claim every other: Size { other == block or @lying(other) == (old self).lying(other) }
+  claim if (old @originals).is_empty()
+      and volume.has_sole_owners()
+      and volume.block_of(owner) == block {
+    @originals.is_empty()
+  }
 
   if @last_writers[block] is some(other) and other != owner {
     if volume.find_block(other) == block and not @originals.has(other) {

@@ -3,7 +3,8 @@
 
 part proofs/counting
 
-import ./inodes { Inodes, Place, Record }
+import ./extents
+import ./inodes { Inodes, Owner, Place, Record }
 
 // What a count can be of: the names of an inode, the names of freed files, or a block's owners.
 pub type Subject = inode(Size) | dead_names | block(Size)

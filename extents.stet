@@ -44,7 +44,7 @@ fn File.find_slot(self, position: Size) -> Size {
 
 // Adds blocks at the end, as part of the last run if they follow on from it.
 pub fn File.push_run(edit self, run: Run) {
-  claim @extends(old self, Extent { start: (old self).block_count(), run })
+  claim @extends(old self, run)
 
   if edit @extents.last() is some(last) and last.run.joined(run) is some(longer) {
     last.run = longer
@@ -57,7 +57,7 @@ pub fn File.push_run(edit self, run: Run) {
 pub fn File.pop_run(edit self, limit: Size) -> Extent {
   require limit >= 1
 
-  claim (old self).extends(self, result)
+  claim (old self).extends(self, result.run) and result.start == @block_count()
 
   last = @extents.pop() else panic("a file has enough blocks for its size")
   if last.run.count <= limit { return last }
@@ -71,14 +71,29 @@ pub fn File.pop_run(edit self, limit: Size) -> Extent {
 pub fn File.replace_block(edit self, position: Size, run: Run) -> Int {
   require position < @block_count() and run.count == 1
 
+  claim @has_replaced(old self, position, run.first)
+
   shifted = @split_at(position) + @split_at(position + 1)
   slot = @find_slot(position)
-  @extents[slot].run = run
+  @set_run(slot, run)
   shifted + @join_to_previous(slot)
+}
+
+fn File.set_run(edit self, slot: Size, run: Run) {
+  proved require slot < @extents.size and @extents[slot].run.count == 1 and run.count == 1
+
+  claim @has_replaced(old self, (old @extents)[slot].start, run.first)
+
+  @extents[slot].run = run
 }
 
 // Makes a run begin at a position, unless the file ends there.
 fn File.split_at(edit self, position: Size) -> Size {
+  claim @has_same_blocks(old self) and @breaks_at(position)
+  claim every other: Size {
+    if (old self).breaks_at(other) { @breaks_at(other) }
+  }
+
   if position >= @block_count() { return 0 }
   slot = @find_slot(position)
   if @extents[slot].start == position { return 0 }
@@ -90,6 +105,8 @@ fn File.split_at(edit self, position: Size) -> Size {
 
 // This keeps a file that moves a block at a time from ending up with a run for each.
 fn File.join_to_previous(edit self, slot: Size) -> Size {
+  claim @has_same_blocks(old self)
+
   if slot == 0 { return 0 }
   run = @extents[slot - 1].run.joined(@extents[slot].run) else return 0
   @extents[slot - 1].run = run

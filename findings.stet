@@ -32,6 +32,10 @@ pub fn Finding.is_corrected(self) -> Bool {
   }
 }
 
+internal spec fn Finding.is_of_salvage(self) -> Bool {
+  self is :name_removed(_, _) | :adopted(_) | :restored(_) | :left(_, _)
+}
+
 pub Finding is Shown {
   fn text(self) -> Text {
     match self {

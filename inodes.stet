@@ -96,6 +96,7 @@ pub type Inodes {
     }
   }
   claim every method except [add_entry, push_run, replace_block] { @has_not_grown(old self) }
+  claim every method except [add_entry, push_run] { @is_no_longer(old self) }
   claim every method except [allocate, free, push_run, pop_run, replace_block, set_size] {
     @has_same_files(old self)
   }
@@ -119,6 +120,19 @@ pub spec fn Inodes.slots(self, inode: Int) -> Int {
   if 0 <= inode < @all.size { slots_in(@all[inode]) } else { 0 }
 }
 
+// How many names or blocks an inode has.
+pub spec fn length_of(inode: Inode) -> Int {
+  claim result >= 0
+
+  if inode is :file(file) { file.block_count() } else { slots_in(inode) }
+}
+
+pub spec fn Inodes.length_at(self, inode: Int) -> Int {
+  claim result >= 0
+
+  if 0 <= inode < @all.size { length_of(@all[inode]) } else { 0 }
+}
+
 pub spec fn Inodes.record_at(self, inode: Int, slot: Int) -> Record? {
   claim (result is not none) == (0 <= slot < @slots(inode))
 
@@ -133,6 +147,21 @@ pub spec fn Inodes.named(self, inode: Size, name: Str) -> Node? {
     directory.entries.get(name)
   } else {
     none
+  }
+}
+
+pub spec fn Inodes.has_dead_name(self, directory: Size, name: Str) -> Bool {
+  @named(directory, name) is some(node) and not @has(node)
+}
+
+// Each name that led to something still leads to it.
+pub spec fn Inodes.keeps_live_names(self, before: Inodes) -> Bool {
+  every inode: Size {
+    every name: Text {
+      if before.named(inode, name) is some(node) and before.has(node) {
+        @named(inode, name) == node
+      }
+    }
   }
 }
 
@@ -176,7 +205,14 @@ pub spec fn Inodes.has_not_grown(self, before: Inodes) -> Bool {
 }
 
 pub spec fn Inodes.grew_only_at(self, before: Inodes, grown: Size) -> Bool {
-  every inode: Size { inode == grown or @slots(inode) <= before.slots(inode) }
+  every inode: Size {
+    inode == grown
+      or (@slots(inode) <= before.slots(inode) and @length_at(inode) <= before.length_at(inode))
+  }
+}
+
+pub spec fn Inodes.is_no_longer(self, before: Inodes) -> Bool {
+  every inode: Size { @length_at(inode) <= before.length_at(inode) }
 }
 
 pub spec fn Inodes.has_same_counts(self, before: Inodes) -> Bool {
@@ -224,6 +260,8 @@ pub fn Inodes.slot_count(self, inode: Size) -> Size {
 
 // Returns how many names a directory has, or how many blocks a file has.
 pub fn Inodes.length(self, inode: Size) -> Size {
+  claim result == @length_at(inode)
+
   match @all[inode] {
     :vacant => 0
     :file(file) => file.block_count()
@@ -333,7 +371,7 @@ pub fn Inodes.free(edit self, node: Node) {
 pub fn Inodes.add_entry(edit self, inode: Size, name: Str, node: Node) -> Place {
   proved require node.index != 0 and @has(node)
 
-  claim @grew_only_at(old self, inode)
+  claim @grew_only_at(old self, inode) and @keeps_live_names(old self)
   claim @has_same_nodes(old self)
   claim every region: Region {
     every subject: Subject {
@@ -395,8 +433,7 @@ pub fn Inodes.set_parent(edit self, inode: Size, parent: Node) {
 // Adds blocks at the end of a file, and returns where they are.
 pub fn Inodes.push_run(edit self, inode: Size, run: Run) -> Place {
   claim @has_same_files_but(old self, inode) and result.inode == inode
-  spec was = (old self).file_at(inode)
-  claim @file_at(inode).extends(was, Extent { start: was.block_count(), run })
+  claim @file_at(inode).extends((old self).file_at(inode), run)
   claim @grew_only_at(old self, inode)
   claim @has_same_nodes(old self)
   claim every region: Region {
@@ -416,7 +453,8 @@ pub fn Inodes.push_run(edit self, inode: Size, run: Run) -> Place {
 // Takes at most `limit` blocks off a file's last run, and returns them with where they were.
 pub fn Inodes.pop_run(edit self, inode: Size, limit: Size) -> (Place, Extent) {
   claim @has_same_files_but(old self, inode) and result.0.inode == inode
-  claim (old self).file_at(inode).extends(@file_at(inode), result.1)
+  claim (old self).file_at(inode).extends(@file_at(inode), result.1.run)
+  claim result.1.start == @file_at(inode).block_count()
   claim @has_same_names(old self)
   claim @has_same_nodes(old self)
   claim every region: Region {
@@ -435,6 +473,20 @@ pub fn Inodes.pop_run(edit self, inode: Size, limit: Size) -> (Place, Extent) {
 
 // Gives an owner another block. Returns how many extents that shifted along its file's list.
 pub fn Inodes.replace_block(edit self, owner: Owner, run: Run) -> Int {
+  spec inode = owner.inode
+  claim @has_same_files_but(old self, inode)
+    and @has_same_nodes(old self)
+    and @has_same_names(old self)
+  claim @file_at(inode).has_replaced((old self).file_at(inode), owner.position, run.first)
+  claim every subject: Subject {
+    count(self, counting.everywhere(), subject)
+      == count(old self, counting.everywhere(), subject)
+        + counting.weight(:run(run), subject)
+        - Int(subject is :block(block) and (old self).block_of(owner) == block)
+  } by {
+    counting.files_differ(old self, self, inode, subject)
+  }
+
   :file(file) = edit @all[owner.inode] else panic("callers look the file up")
   file.replace_block(owner.position, run)
 }

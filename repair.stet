@@ -14,6 +14,7 @@ import ./free_map { FreeMap }
 import ./inodes { Directory, Inode, Inodes, Owner, Place, Removal }
 import ./salvage { Job, Salvage }
 import ./scan { Scan }
+import ./search { Search }
 import ./tables { Tables }
 import ./truth { Fault, Snapshot }
 
@@ -56,7 +57,9 @@ pub type Volume {
   claim if @checker.is_scanning { @checker.scan.is_exact(@inodes, @checker.spare) }
   claim @checker.fits(@inodes, @tables)
   claim @checker.audit.is_in_time(@inodes, @tables)
-  // No call or fault ends a check, drops something from its report or makes it take more reads.
+  claim if @checker.phase() is :idle { not @salvage.is_due } else { not @salvage.is_running() }
+  // No call or fault ends a check or a salvage, drops something from a report, or makes either
+  // take more reads.
   claim every method except [step, step_salvage, start_check, start_salvage] {
     @keeps_check_on_course(old self)
   }
@@ -69,6 +72,9 @@ pub type Volume {
   }
   claim every pub method except [damage] {
     if (old self).is_healthy() { @is_healthy() }
+  }
+  claim every pub method except [damage] {
+    if (old self).is_intact() { @is_intact() }
   }
   // Whatever happens to a file's blocks, only its own appends and truncations count as written.
   claim every pub method except [append, truncate] {
@@ -94,6 +100,27 @@ pub spec fn Volume.remembers(self, before: Volume, file: Node) -> Bool {
   }
 }
 
+// The file's blocks hold what was written to it, so `read` gives that.
+pub spec fn Volume.is_readable(self, file: Node, bytes: [u8]) -> Bool {
+  found = @inodes.file_at(file.index)
+  @was_written(file, bytes) and @blocks.hold(found, bytes, found.block_count())
+}
+
+pub spec fn Volume.keeps_readable(self, before: Volume) -> Bool {
+  every file: Node {
+    every bytes: List<u8> {
+      if before.is_readable(file, bytes) { @is_readable(file, bytes) }
+    }
+  }
+}
+
+// No node has been freed, no live name has changed, and what was written to each file is the same.
+pub spec fn Volume.loses_nothing(self, before: Volume) -> Bool {
+  @inodes.has_same_nodes(before.inodes)
+    and @inodes.keeps_live_names(before.inodes)
+    and every file: Node { @remembers(before, file) }
+}
+
 // The live tables equal a plain count of all the names and runs.
 pub spec fn Volume.has_right_tables(self) -> Bool { @tables.match_records(@inodes, everywhere()) }
 
@@ -102,11 +129,19 @@ pub spec fn Volume.is_healthy(self) -> Bool {
   @snapshot().is_healthy() and (@phase() is not :reporting or @at_swap().is_healthy())
 }
 
-// The most reads that the running check can still take.
+// It's healthy, and has nothing that a check can't see either: no file has been written over, and
+// no salvage has yet to report one that was.
+pub spec fn Volume.is_intact(self) -> Bool {
+  @is_healthy() and @blocks.originals.is_empty() and not @salvage.owes_finding()
+}
+
+// The most reads that the running check can still take, or after it, a salvage's last phase.
 pub spec fn Volume.reads_left(self) -> Int {
   claim result >= Int(@is_checking())
 
-  if @checker.is_scanning {
+  if @salvage.is_running() {
+    @salvage.reads_left(@inodes, @word_count())
+  } else if @checker.is_scanning {
     @checker.scan.reads_left(@inodes) + @reads_after_scan()
   } else {
     @checker.audit.reads_left()
@@ -118,12 +153,20 @@ spec fn Volume.reads_after_scan(self) -> Int {
   1 + @tables.free_map.block_count.ceil_div(64) + @inodes.capacity
 }
 
+// A salvage's last phase takes at most three for each inode, and one for each name, each block of a
+// file and each word of the free map.
+spec fn Volume.reads_to_salvage(self) -> Int {
+  3 * @inodes.all.size + @inodes.all.sum(inode => inodes.length_of(inode)) + @word_count()
+}
+
+spec fn Volume.word_count(self) -> Size { @tables.free_map.used.size }
+
 spec fn Volume.snapshot(self) -> Snapshot { Snapshot { volume: @inodes, tables: @tables } }
 
 spec fn Volume.at_swap(self) -> Snapshot { @checker.audit.at_swap }
 
 pub fn Volume.new(geometry: Geometry) -> Volume {
-  claim result.is_healthy() and not result.is_checking()
+  claim result.is_intact() and not result.is_checking()
   claim result.inodes.capacity == geometry.inode_count
   claim result.tables.free_map.block_count == geometry.block_count
 
@@ -177,6 +220,10 @@ pub fn Volume.read(self, file: Node) -> List<u8> fails Refusal {
     if @read_unverified(file) returns lying {
       if @was_written(file, bytes) and fails { fails :overwritten and lying != bytes }
     }
+  }
+
+  claim every bytes: List<u8> {
+    if @was_written(file, bytes) { succeeds == @is_readable(file, bytes) }
   }
 
   if @blocks.is_overwritten(file.index, @inodes.file(file)) { fail Refusal.overwritten }
@@ -277,6 +324,7 @@ pub fn Volume.append(edit self, file: Node, bytes: [u8]) fails Refusal {
 
   prove if (old self).is_healthy() { counting.is_unharmed(@inodes) }
   prove @keeps_files_but(old self, file.index) and @inodes.has_same_nodes(old @inodes)
+  proof counting.unharmed_shares_nothing(@inodes)
 
   @write_end(file, bytes)
 }
@@ -299,6 +347,7 @@ pub fn Volume.truncate(edit self, file: Node, size: Size) fails Refusal {
     }
 
     invariant @keeps_own_writes(old self, file)
+    invariant if (old @blocks.originals).is_empty() { @blocks.originals.is_empty() }
 
     excess -= @remove_run(file, excess).count
   }
@@ -322,6 +371,7 @@ pub fn Volume.discard(edit self, file: Node) fails Refusal {
 // Starts a check, which does nothing until `step` is called.
 pub fn Volume.start_check(edit self) fails Refusal {
   claim fails == (old self).is_checking()
+  claim if succeeds { not @salvage.is_due }
   claim identical(@inodes, old @inodes)
     and identical(@blocks, old @blocks)
     and identical(@tables, old @tables)
@@ -340,6 +390,18 @@ pub fn Volume.start_check(edit self) fails Refusal {
 // Starts a check, and follows its report with a phase that undoes the harm that damage has done.
 // Orphans are linked into `directory`.
 pub fn Volume.start_salvage(edit self, directory: Node) fails Refusal {
+  claim fails == ((old self).is_checking() or not (old self).is_directory(directory))
+  claim identical(@inodes, old @inodes)
+    and identical(@blocks, old @blocks)
+    and identical(@tables, old @tables)
+
+  claim if succeeds {
+    @salvage.is_due
+      and @phase() is :scanning
+      and @reads_left()
+        <= @inodes.all.size + @inodes.all.sum(inode => inodes.slots_in(inode)) + @reads_after_scan()
+  }
+
   if @is_checking() { fail Refusal.check_running }
   _ = @inodes.directory(directory)
   @start_check()
@@ -357,20 +419,37 @@ pub fn Volume.is_checking(self) -> Bool { @phase() is not :idle }
 pub fn Volume.step(edit self, budget: Budget) -> Progress {
   spec salvages = (old self).phase() is :salvaging
   claim result.reads <= budget and (result.reads >= 1) == (old self).is_checking()
-  claim @reads_left() <= (old self).reads_left() - result.reads
+
+  // The last phase follows just a salvage's report, and its limit is fixed as it begins.
+  claim Int(old @salvage.is_due)
+    == Int(@salvage.is_due) + Int(not salvages and @phase() is :salvaging)
+  claim if not salvages and @phase() is :salvaging {
+    (old self).phase() is :reporting
+      and result.reads <= (old self).reads_left()
+      and @reads_left() <= @reads_to_salvage()
+  } else {
+    @reads_left() <= (old self).reads_left() - result.reads
+  }
 
   // The reads that it reports cover the records that the scan and the report really go through.
   claim terminates
   claim Scan.read_next.calls.size + Audit.compare_word.calls.size + Audit.compare_link.calls.size
     <= result.reads
-  claim Inodes.record.calls.size <= result.reads and Inodes.slot_count.calls.size <= result.reads
-  claim Tables.add.calls.size + FreeMap.take_word.calls.size <= result.reads
+  claim Inodes.record.calls.size <= result.reads
+  claim salvages or Inodes.slot_count.calls.size <= result.reads
+  claim salvages or Tables.add.calls.size + FreeMap.take_word.calls.size <= result.reads
+  claim Salvage.read_next.calls.size <= result.reads and Volume.do_job.calls.size <= result.reads
+  claim Search.next.calls.size <= result.reads and Blocks.put_back.calls.size <= result.reads
 
   // No work piles up for a step: it has at most three findings for each block of a word it reads.
   claim result.findings.size <= 3 * 64 * result.reads
 
   // Only the steps of a salvage's last phase change a name or a byte.
   claim salvages or (identical(@inodes, old @inodes) and identical(@blocks, old @blocks))
+
+  // A salvage loses nothing, and while the tables are right, a file that reads goes on reading.
+  claim @loses_nothing(old self)
+  claim if (old self).has_right_tables() { @keeps_readable(old self) }
 
   // The step after the scan's last puts the shadow tables in, and no other step of a check changes
   // a table.
@@ -395,10 +474,18 @@ pub fn Volume.step(edit self, budget: Budget) -> Progress {
   }
 
   // A healthy volume never draws a complaint.
-  claim if (old self).is_healthy() { result.findings.is_empty() } by {
+  claim if (old self).is_healthy() and not salvages { result.findings.is_empty() } by {
     if result.findings.first() is some(finding) {
       truth.health_bears_out_nothing(@at_swap(), finding)
     }
+  }
+
+  // Nor does a salvage change or report anything, unless bytes were overwritten too.
+  claim if (old self).is_intact() and salvages {
+    result.findings.is_empty()
+      and identical(@inodes, old @inodes)
+      and identical(@blocks, old @blocks)
+      and identical(@tables, old @tables)
   }
 
   // Nothing is installed while any place at all is left to scan.
@@ -467,7 +554,7 @@ fn Volume.move_tail(edit self, file: Node, tail: [u8], run: Run) {
     }
   }
 
-  owner = Owner { inode: file.index, position: @inodes.file(file).block_count() - 1 }
+  owner = Owner { inode: file.index, position: @inodes.length(file.index) - 1 }
   original = copy @blocks.originals.get(owner)
   _ = @remove_run(file, 1)
   @add_run(file, run)
@@ -492,6 +579,10 @@ fn Volume.move_tail(edit self, file: Node, tail: [u8], run: Run) {
 fn Volume.write_end(edit self, file: Node, bytes: [u8]) {
   spec was = (old self).file_at(file)
   claim if succeeds { @file_at(file).size == was.size + bytes.size }
+  claim if (old @blocks.originals).is_empty() and (old @inodes).has_sole_owners() {
+    @blocks.originals.is_empty()
+  }
+
   claim @keeps_files_but(old self, file.index) and @inodes.has_same_nodes(old @inodes)
   claim @inodes.has_same_counts(old @inodes)
     and identical(@tables, old @tables)
@@ -518,7 +609,8 @@ fn Volume.write_end(edit self, file: Node, bytes: [u8]) {
 fn Volume.add_entry(edit self, directory: Node, name: Str, node: Node) {
   proved require node.index != 0 and @inodes.has(node)
 
-  claim @keeps_files(old self)
+  claim @keeps_files(old self) and @inodes.keeps_live_names(old @inodes)
+  claim if (old @checker).phase() is :idle { identical(@checker, old @checker) }
   claim @inodes.has_same_nodes(old @inodes)
   claim every subject: Subject {
     @count(subject) == (old self).count(subject) + weight(:name(node.index), subject)
@@ -534,6 +626,7 @@ fn Volume.remove_entry(edit self, directory: Node, name: Str) {
   claim @keeps_files(old self)
   claim @inodes.has_same_nodes(old @inodes)
   claim @inodes.has_same_names_but(old @inodes, directory.index, name)
+  claim if (old @checker).phase() is :idle { identical(@checker, old @checker) }
   claim if (old @inodes).named(directory.index, name) is some(node) {
     every subject: Subject {
       @count(subject) == (old self).count(subject) - weight((old @inodes).name_of(node), subject)
@@ -589,8 +682,7 @@ fn Volume.add_runs(edit self, file: Node, runs: [Run]) {
 
 fn Volume.add_run(edit self, file: Node, run: Run) {
   claim @inodes.has_same_files_but(old @inodes, file.index) and identical(@blocks, old @blocks)
-  spec was = (old self).file_at(file)
-  claim @file_at(file).extends(was, Extent { start: was.block_count(), run })
+  claim @file_at(file).extends((old self).file_at(file), run)
   claim @inodes.has_same_nodes(old @inodes)
   claim every subject: Subject {
     @count(subject) == (old self).count(subject) + weight(:run(run), subject)
@@ -606,6 +698,7 @@ fn Volume.add_run(edit self, file: Node, run: Run) {
 // Lets go of at most `limit` blocks from the end of a file, and returns them.
 fn Volume.remove_run(edit self, file: Node, limit: Size) -> Run {
   claim @has_only_lost_blocks(old self)
+  claim if (old @blocks.originals).is_empty() { @blocks.originals.is_empty() }
   claim @keeps_files_but(old self, file.index) and @keeps_own_writes(old self, file)
   claim (old self).file_at(file).starts_with(@file_at(file)) and result.count <= limit
   claim @file_at(file).block_count() == (old self).file_at(file).block_count() - result.count
@@ -626,6 +719,7 @@ fn Volume.free(edit self, node: Node) {
   }
 
   claim @keeps_files_but(old self, node.index)
+  claim if (old @blocks.originals).is_empty() { @blocks.originals.is_empty() }
   claim @inodes.is_vacant(node.index) and @inodes.has_same_names(old @inodes)
   claim every subject: Subject {
     expected = counting.count_once_freed(old @inodes, node.index, everywhere(), subject)

@@ -5,7 +5,10 @@
 // or stays at its position in its file. So the salvage skips whatever is added once it has begun,
 // and callers can't make it longer.
 
+part proofs/salvage
+
 import ./blocks { Blocks }
+import ./counting
 import ./findings { Finding }
 import ./free_map { FreeMap, Run }
 import ./inodes { Inodes, Node, Owner }
@@ -51,6 +54,16 @@ pub type Salvage {
   pub readonly search: Search = Search(),
 }
 
+// The most reads that the rest of it can take, if the free map has this many words.
+pub spec fn Salvage.reads_left(self, volume: Inodes, words: Int) -> Int {
+  claim result >= Int(@is_running())
+
+  if not @is_running() { return 0 }
+  (if @visit is some(visit) { visit.reads_left() } else { 0 })
+    + @reads_between(volume, @next_inode, @end_inode)
+    + max(words - @search.passed, 0)
+}
+
 pub fn Salvage.new(inode_count: Size) -> Salvage {
   Salvage { limits: List.filled(inode_count, no_limit) }
 }
@@ -63,6 +76,16 @@ pub fn Salvage.request(edit self, directory: Node) {
 }
 
 pub fn Salvage.begin(edit self, volume: Inodes) {
+  proved require not @is_running()
+
+  claim @is_running() and not @is_due and not @owes_finding()
+  claim every words: Size {
+    @reads_left(volume, words)
+      <= 3 * volume.all.size + volume.all.sum(inode => inodes.length_of(inode)) + words
+  } by {
+    reads_each_once(self, volume, volume.all.size)
+  }
+
   @is_due = false
   @next_inode = 0
   @end_inode = volume.all.size
@@ -70,6 +93,12 @@ pub fn Salvage.begin(edit self, volume: Inodes) {
 
 // Call this before an inode gains a name or a block.
 pub fn Salvage.before_growth(edit self, volume: Inodes, inode: Size) {
+  claim @is_as_far_as(old self) and @limits.size == old @limits.size
+  claim every index, limit in @limits { limit <= (old @limits)[index] }
+  claim if @next_inode <= inode < @end_inode {
+    @limits.get(inode) is some(limit) and limit <= volume.length_at(inode) + 1
+  }
+
   if @next_inode <= inode < @end_inode {
     // An append that moves a file's tail has just let go of its last block, so allow for that.
     @limits[inode] = min(@limits[inode], volume.length(inode) + 1)
@@ -85,7 +114,24 @@ pub fn Salvage.after_word_change(edit self, map: FreeMap, word: Size) {
 pub fn Salvage.read_next(edit self, volume: Inodes, store: Blocks, live: Tables) -> Job? {
   require @is_running()
 
+  spec words = live.free_map.used.size
+  claim @reads_left(volume, words) < (old self).reads_left(volume, words)
+  claim @is_due == old @is_due
+  claim if result is some(job) { job.is_called_for(volume, store, live) }
+  claim if shows_no_harm(volume, store, live) and not (old self).owes_finding() {
+    result is none and not @owes_finding()
+  }
+
   job = if @visit is none { @enter(volume, live) } else { @go_on(volume, store, live) }
+
+  spec (next, end) = (old @next_inode, old @end_inode)
+  proof takes_no_longer(self, volume, old self, volume, @next_inode, end)
+  prove if next < end {
+    (old self).reads_between(volume, next, end)
+      == 2 + (old self).to_read(volume, next) + (old self).reads_between(volume, next + 1, end)
+  } by {
+    first_is_apart(old self, volume, next, end)
+  }
 
   // A search that has passed nothing costs the calls nothing.
   if not @is_running() { @search = Search() }
@@ -115,6 +161,15 @@ fn Salvage.enter(edit self, volume: Inodes, live: Tables) -> Job? {
 
 // Names are read from last to first, since a removal moves the last one into the gap.
 fn Visit.read_name(edit self, volume: Inodes) -> Job? {
+  proved require @done < @length
+
+  claim @done > old @done and self == Visit { ..old self, done: @done }
+  claim if result is some(job) {
+    job is :remove_name(directory, name)
+      and volume.has_dead_name(directory.index, name)
+      and counting.count(volume, counting.everywhere(), :dead_names) > 0
+  }
+
   @done += 1
   slot = @length - @done
   :directory(directory) = volume.all[@node.index] else panic("callers look the directory up")
@@ -125,6 +180,7 @@ fn Visit.read_name(edit self, volume: Inodes) -> Job? {
   }
 
   if volume.has(directory.entries.value_at(slot)) { return none }
+  proof counting.dead_name_is_counted(volume, inodes.Place { inode: @node.index, slot })
   :remove_name(@node, directory.entries.key_at(slot))
 }
 

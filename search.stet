@@ -15,6 +15,10 @@ pub fn Search.new() -> Search { Search {} }
 
 // Reads at most one word of the map. As for an append, the total has to say that there's room too.
 pub fn Search.next(edit self, map: FreeMap) -> Space {
+  claim if result is :block(run) { run.count == 1 and map.is_free(run.first) }
+  claim @passed == old @passed + Int(result is :not_yet)
+  claim if result is :not_yet { @passed <= map.used.size }
+
   if map.free_count <= 0 { return :full }
   if not @refilled.is_empty() { return :block(first_free(map, @refilled.key_at(0))) }
   if @passed >= map.used.size { return :full }

@@ -2,7 +2,7 @@
 
 part of blocks
 
-spec fn Blocks.lying(self, block: Size) -> [u8] {
+pub spec fn Blocks.lying(self, block: Size) -> [u8] {
   start = @block_size * block
   if start + @block_size <= @bytes.size { @bytes[start..start + @block_size] } else { [] }
 }
@@ -44,7 +44,7 @@ pub spec fn Blocks.were_given(self, inode: Size, file: File, bytes: [u8], from: 
 }
 
 // These bytes lie in a file's blocks, as far as the position `end`.
-spec fn Blocks.hold(self, file: File, bytes: [u8], end: Int) -> Bool {
+pub spec fn Blocks.hold(self, file: File, bytes: [u8], end: Int) -> Bool {
   every position: Size {
     if file.block_at(position) is some(block) and position < end {
       agree(@lying(block), @block_size * position, @block_size, bytes, 0)
@@ -80,6 +80,23 @@ pub spec fn Blocks.remember_all_but(self, before: Blocks, volume: Inodes, inode:
       identical(@written(owner, block), before.written(owner, block))
     }
   }
+}
+
+// What an owner wrote to one block is now in another, and that's the only block that has changed.
+pub spec fn Blocks.has_put_back(
+  self,
+  before: Blocks,
+  volume: Inodes,
+  owner: Owner,
+  from: Size,
+  to: Size,
+) -> Bool {
+  was = before.written(owner, from)
+  @block_size == before.block_size
+    and was.is_prefix_of(@written(owner, to))
+    and was.is_prefix_of(@lying(to))
+    and @remember_others(before, volume, owner)
+    and every block: Size { block == to or @lying(block) == before.lying(block) }
 }
 
 // Each of a file's bytes is in one of its blocks, so they can't hold two different lists.

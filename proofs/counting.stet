@@ -111,6 +111,124 @@ proof fn nothing_past_end(census: Census, inode: Int, end: Int) {
   if end > census.volume.slots(inode) { nothing_past_end(census, inode, end - 1) }
 }
 
+// The records are the same but for one file's runs.
+pub proof fn files_differ(before: Inodes, after: Inodes, changed: Size, subject: Subject) {
+  require changed < before.all.size and before.all.size == after.all.size
+  require before.all[changed] is :file(_) and after.all[changed] is :file(_)
+  require every inode: Size {
+    every slot: Size {
+      inode == changed or before.record_at(inode, slot) == after.record_at(inode, slot)
+    }
+  }
+
+  claim count(after, everywhere(), subject) - count(before, everywhere(), subject)
+    == if subject is :block(block) {
+      after.file_at(changed).owners(block) - before.file_at(changed).owners(block)
+    } else {
+      0
+    }
+
+  old_census = Census { volume: before, region: everywhere(), subject }
+  new_census = Census { volume: after, region: everywhere(), subject }
+  one_inode_differs(old_census, new_census, changed, before.all.size)
+  runs_are_owners(before, changed, subject, before.slots(changed))
+  runs_are_owners(after, changed, subject, after.slots(changed))
+}
+
+proof fn one_inode_differs(x: Census, y: Census, changed: Size, end: Size) {
+  require every inode in 0..end {
+    every slot: Size { inode == changed or x.at(inode, slot) == y.at(inode, slot) }
+  }
+
+  claim y.in_inodes(end) - x.in_inodes(end)
+    == if changed < end {
+      y.in_slots(changed, y.volume.slots(changed)) - x.in_slots(changed, x.volume.slots(changed))
+    } else {
+      0
+    }
+
+  if end > 0 {
+    one_inode_differs(x, y, changed, end - 1)
+    if end - 1 != changed {
+      slots = max(x.volume.slots(end - 1), y.volume.slots(end - 1))
+      slots_differ(x, y, end - 1, 0, 0, slots)
+      nothing_past_end(x, end - 1, slots)
+      nothing_past_end(y, end - 1, slots)
+    }
+  }
+}
+
+proof fn runs_are_owners(volume: Inodes, inode: Size, subject: Subject, end: Size) {
+  require inode < volume.all.size and volume.all[inode] is :file(_) and end <= volume.slots(inode)
+
+  claim Census { volume, region: everywhere(), subject }.in_slots(inode, end)
+    == if subject is :block(block) {
+      volume.file_at(inode).extents[..end].count(extent => extent.run.has(block))
+    } else {
+      0
+    }
+
+  if end > 0 { runs_are_owners(volume, inode, subject, end - 1) }
+}
+
+// Each of two owners that has a block is counted for it.
+pub proof fn owners_are_counted(volume: Inodes, a: Owner, b: Owner, block: Size) {
+  claim count(volume, everywhere(), :block(block))
+    >= Int(volume.block_of(a) == block) + Int(a != b and volume.block_of(b) == block)
+
+  census = Census { volume, region: everywhere(), subject: :block(block) }
+  two_inodes_are_counted(census, a.inode, b.inode, volume.all.size)
+  extents.positions_are_owners(volume.file_at(a.inode), a.position, b.position, block)
+  extents.positions_are_owners(volume.file_at(b.inode), b.position, a.position, block)
+  if volume.block_of(a) == block {
+    runs_are_owners(volume, a.inode, :block(block), volume.slots(a.inode))
+  }
+
+  if volume.block_of(b) == block {
+    runs_are_owners(volume, b.inode, :block(block), volume.slots(b.inode))
+  }
+}
+
+pub proof fn unharmed_shares_nothing(volume: Inodes) {
+  claim if is_unharmed(volume) { volume.has_sole_owners() }
+
+  prove every a: Owner {
+    every b: Owner {
+      if is_unharmed(volume) and a != b and volume.block_of(a) is some(block) {
+        volume.block_of(b) != block
+      }
+    }
+  } by {
+    if volume.block_of(a) is some(block) { owners_are_counted(volume, a, b, block) }
+  }
+}
+
+pub proof fn dead_name_is_counted(volume: Inodes, place: Place) {
+  claim if volume.record_at(place.inode, place.slot) == :dead_name {
+    count(volume, everywhere(), :dead_names) >= 1
+  }
+
+  census = Census { volume, region: everywhere(), subject: :dead_names }
+  two_inodes_are_counted(census, place.inode, place.inode, volume.all.size)
+  slot_is_counted(census, place, volume.slots(place.inode))
+}
+
+proof fn two_inodes_are_counted(census: Census, a: Size, b: Size, end: Size) {
+  claim census.in_inodes(end)
+    >= (if a < end { census.in_slots(a, census.volume.slots(a)) } else { 0 })
+      + (if b < end and a != b { census.in_slots(b, census.volume.slots(b)) } else { 0 })
+
+  if end > 0 { two_inodes_are_counted(census, a, b, end - 1) }
+}
+
+proof fn slot_is_counted(census: Census, place: Place, end: Size) {
+  claim if place.slot < end {
+    census.in_slots(place.inode, end) >= census.at(place.inode, place.slot)
+  }
+
+  if end > 0 { slot_is_counted(census, place, end - 1) }
+}
+
 // An inode with no slots has been allocated.
 pub proof fn records_are_same(before: Inodes, after: Inodes, region: Region, subject: Subject) {
   require before.all.size <= after.all.size <= before.all.size + 1

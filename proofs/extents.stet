@@ -14,11 +14,12 @@ pub spec fn File.block_at(self, position: Int) -> Size? {
 
   claim (result is not none) == (0 <= position < @block_count())
   claim every extent in @extents {
-    if extent.has(position) { result == extent.block_at(position) }
+    if extent.has(position) { result == extent.run.first + position - extent.start }
   }
 
   if not 0 <= position < @block_count() { return none }
-  @extents[@slot_of(position, @extents.size)].block_at(position)
+  Extent { start, run } = @extents[@slot_of(position, @extents.size)]
+  run.first + position - start
 }
 
 // The slot, among those before `end`, whose run has the block at a position.
@@ -37,10 +38,56 @@ pub spec fn File.starts_with(self, shorter: File) -> Bool {
   }
 }
 
-// It has the blocks of a shorter file, and then those of an extent.
-pub spec fn File.extends(self, shorter: File, last: Extent) -> Bool {
+// It has the blocks of a shorter file, and then those of a run.
+pub spec fn File.extends(self, shorter: File, run: Run) -> Bool {
   @starts_with(shorter)
-    and last.start == shorter.block_count()
-    and last.end() == @block_count()
-    and @block_at(last.start) == Int(last.run.first)
+    and @block_count() == shorter.block_count() + run.count
+    and @block_at(shorter.block_count()) == Int(run.first)
+}
+
+// How many of its positions have a block.
+pub spec fn File.owners(self, block: Int) -> Int { @extents.count(extent => extent.run.has(block)) }
+
+// No run has both this position and the one before it.
+spec fn File.breaks_at(self, position: Int) -> Bool {
+  every extent in @extents { not extent.start < position < extent.end() }
+}
+
+// It has the same blocks, however they're grouped into runs.
+spec fn File.has_same_blocks(self, before: File) -> Bool {
+  @size == before.size
+    and @block_count() == before.block_count()
+    and (every position: Size { @block_at(position) == before.block_at(position) })
+    and every block: Size { @owners(block) == before.owners(block) }
+}
+
+// It has the same blocks but for the one at a position.
+pub spec fn File.has_replaced(self, before: File, changed: Int, to: Size) -> Bool {
+  @size == before.size
+    and @block_count() == before.block_count()
+    and @block_at(changed) == to
+    and (every position: Size {
+      position == changed or @block_at(position) == before.block_at(position)
+    })
+    and every block: Size {
+      @owners(block)
+        == before.owners(block) + Int(block == to) - Int(before.block_at(changed) == block)
+    }
+}
+
+pub proof fn positions_are_owners(file: File, a: Size, b: Size, block: Size) {
+  claim file.owners(block)
+    >= Int(file.block_at(a) == block) + Int(a != b and file.block_at(b) == block)
+
+  owners_before(file, a, b, block, file.extents.size)
+}
+
+proof fn owners_before(file: File, a: Size, b: Size, block: Size, end: Size) {
+  require end <= file.extents.size
+
+  claim file.extents[..end].count(extent => extent.run.has(block))
+    >= Int(a < file.blocks_before(end) and file.block_at(a) == block)
+      + Int(a != b and b < file.blocks_before(end) and file.block_at(b) == block)
+
+  if end > 0 { owners_before(file, a, b, block, end - 1) }
 }

@@ -18,3 +18,12 @@ pub spec fn Inodes.has_same_files_but(self, before: Inodes, changed: Size) -> Bo
 pub spec fn Inodes.block_of(self, owner: Owner) -> Size? {
   @file_at(owner.inode).block_at(owner.position)
 }
+
+// No two owners have the same block.
+pub spec fn Inodes.has_sole_owners(self) -> Bool {
+  every a: Owner {
+    every b: Owner {
+      a == b or @block_of(a) is none or @block_of(a) != @block_of(b)
+    }
+  }
+}

@@ -9,6 +9,8 @@ spec fn Volume.keeps_check_on_course(self, before: Volume) -> Bool {
     and now.scan.has_no_more_below(@inodes, was.scan, before.inodes, now.scan.position.inode)
     and @reads_after_scan() == before.reads_after_scan()
     and now.audit.is_as_far_as(was.audit)
+    and @word_count() == before.word_count()
+    and @salvage.is_on_course(@inodes, before.salvage, before.inodes)
 }
 
 pub proof fn calls_add_no_reads(before: Volume, after: Volume) {
@@ -20,6 +22,13 @@ pub proof fn calls_add_no_reads(before: Volume, after: Volume) {
 
   // No inode ahead of the scan has more to be read, so their sum hasn't grown.
   scan.takes_no_longer(now, after.inodes, before.checker.scan, before.inodes, now.position.inode)
+  salvage.stays_on_course(
+    after.salvage,
+    after.inodes,
+    before.salvage,
+    before.inodes,
+    after.word_count(),
+  )
 }
 
 spec fn Volume.count(self, subject: Subject) -> Int {
@@ -56,5 +65,41 @@ spec fn Volume.keeps_own_writes(self, before: Volume, file: Node) -> Bool {
     if owner.inode == file.index and @inodes.block_of(owner) is some(block) {
       identical(@blocks.written(owner, block), before.blocks.written(owner, block))
     }
+  }
+}
+
+// What any number of a salvage's jobs leave alone.
+spec fn Volume.is_salvaged_from(self, before: Volume) -> Bool {
+  @loses_nothing(before)
+    and identical(@checker, before.checker)
+    and @salvage.is_due == before.salvage.is_due
+    and (not before.has_right_tables() or (@has_right_tables() and @keeps_readable(before)))
+    and (not before.is_healthy() or @is_healthy())
+}
+
+proof fn salvages_add_up(first: Volume, second: Volume, third: Volume) {
+  require second.is_salvaged_from(first) and third.is_salvaged_from(second)
+
+  claim third.is_salvaged_from(first)
+}
+
+// An owner's bytes have been put in a block, which is its own now, and no other owner has changed.
+proof fn owner_keeps_its_bytes(before: Volume, after: Volume, owner: Owner, from: Size, to: Size) {
+  require after.inodes.has_same_nodes(before.inodes)
+  require every inode: Size {
+    (was, now) = (before.inodes.file_at(inode), after.inodes.file_at(inode))
+    now.size == was.size and now.block_count() == was.block_count()
+  }
+
+  require before.inodes.block_of(owner) == from and after.inodes.block_of(owner) == to
+  require every other: Owner {
+    other == owner or after.inodes.block_of(other) == before.inodes.block_of(other)
+  }
+
+  require after.blocks.has_put_back(before.blocks, after.inodes, owner, from, to)
+
+  claim every file: Node { after.remembers(before, file) }
+  claim if every other: Owner { other == owner or before.inodes.block_of(other) != to } {
+    after.keeps_readable(before)
   }
 }
