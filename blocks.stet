@@ -153,10 +153,6 @@ pub fn Blocks.write_end(edit self, volume: Inodes, inode: Size, bytes: [u8]) {
         and 0 < end <= @block_size
       invariant if @fit(file) and left > 0 { start + left == @block_size * (position - 1) + end }
 
-      invariant if (old @originals).is_empty() and volume.has_sole_owners() {
-        @originals.is_empty()
-      }
-
       invariant left == bytes.size or end == @block_size
       invariant if @fit(file) { @were_given(inode, file, bytes[left..], start + left) }
       invariant every earlier: List<u8> {

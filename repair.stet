@@ -597,12 +597,6 @@ fn Volume.write_end(edit self, file: Node, bytes: [u8]) {
   }
 
   @inodes.set_size(file.index, @size(file) + bytes.size)
-  prove every earlier: List<u8> {
-    if @blocks.were_given(file.index, was, earlier, 0) {
-      @blocks.were_given(file.index, @file_at(file), earlier, 0)
-    }
-  }
-
   @blocks.write_end(@inodes, file.index, bytes)
 }
 

@@ -82,8 +82,6 @@ pub fn Salvage.begin(edit self, volume: Inodes) {
   claim every words: Size {
     @reads_left(volume, words)
       <= 3 * volume.all.size + volume.all.sum(inode => inodes.length_of(inode)) + words
-  } by {
-    reads_each_once(self, volume, volume.all.size)
   }
 
   @is_due = false

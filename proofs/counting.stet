@@ -131,6 +131,8 @@ pub proof fn files_differ(before: Inodes, after: Inodes, changed: Size, subject:
   old_census = Census { volume: before, region: everywhere(), subject }
   new_census = Census { volume: after, region: everywhere(), subject }
   one_inode_differs(old_census, new_census, changed, before.all.size)
+
+  // The file's own share is its number of owners, both before and after.
   runs_are_owners(before, changed, subject, before.slots(changed))
   runs_are_owners(after, changed, subject, after.slots(changed))
 }
@@ -149,6 +151,8 @@ proof fn one_inode_differs(x: Census, y: Census, changed: Size, end: Size) {
 
   if end > 0 {
     one_inode_differs(x, y, changed, end - 1)
+
+    // Any other inode has the same sum on both sides.
     if end - 1 != changed {
       slots = max(x.volume.slots(end - 1), y.volume.slots(end - 1))
       slots_differ(x, y, end - 1, 0, 0, slots)
@@ -210,7 +214,6 @@ pub proof fn dead_name_is_counted(volume: Inodes, place: Place) {
 
   census = Census { volume, region: everywhere(), subject: :dead_names }
   two_inodes_are_counted(census, place.inode, place.inode, volume.all.size)
-  slot_is_counted(census, place, volume.slots(place.inode))
 }
 
 proof fn two_inodes_are_counted(census: Census, a: Size, b: Size, end: Size) {
@@ -219,14 +222,6 @@ proof fn two_inodes_are_counted(census: Census, a: Size, b: Size, end: Size) {
       + (if b < end and a != b { census.in_slots(b, census.volume.slots(b)) } else { 0 })
 
   if end > 0 { two_inodes_are_counted(census, a, b, end - 1) }
-}
-
-proof fn slot_is_counted(census: Census, place: Place, end: Size) {
-  claim if place.slot < end {
-    census.in_slots(place.inode, end) >= census.at(place.inode, place.slot)
-  }
-
-  if end > 0 { slot_is_counted(census, place, end - 1) }
 }
 
 // An inode with no slots has been allocated.

@@ -78,16 +78,4 @@ pub spec fn File.has_replaced(self, before: File, changed: Int, to: Size) -> Boo
 pub proof fn positions_are_owners(file: File, a: Size, b: Size, block: Size) {
   claim file.owners(block)
     >= Int(file.block_at(a) == block) + Int(a != b and file.block_at(b) == block)
-
-  owners_before(file, a, b, block, file.extents.size)
-}
-
-proof fn owners_before(file: File, a: Size, b: Size, block: Size, end: Size) {
-  require end <= file.extents.size
-
-  claim file.extents[..end].count(extent => extent.run.has(block))
-    >= Int(a < file.blocks_before(end) and file.block_at(a) == block)
-      + Int(a != b and b < file.blocks_before(end) and file.block_at(b) == block)
-
-  if end > 0 { owners_before(file, a, b, block, end - 1) }
 }

@@ -22,13 +22,6 @@ pub proof fn calls_add_no_reads(before: Volume, after: Volume) {
 
   // No inode ahead of the scan has more to be read, so their sum hasn't grown.
   scan.takes_no_longer(now, after.inodes, before.checker.scan, before.inodes, now.position.inode)
-  salvage.stays_on_course(
-    after.salvage,
-    after.inodes,
-    before.salvage,
-    before.inodes,
-    after.word_count(),
-  )
 }
 
 spec fn Volume.count(self, subject: Subject) -> Int {

@@ -60,20 +60,6 @@ pub spec fn Salvage.is_as_far_as(self, before: Salvage) -> Bool {
 // It has put back some of a file's bytes, and has yet to report that.
 pub spec fn Salvage.owes_finding(self) -> Bool { @visit is some(visit) and visit.has_put_back }
 
-pub proof fn stays_on_course(
-  after: Salvage,
-  volume: Inodes,
-  before: Salvage,
-  volume_before: Inodes,
-  words: Int,
-) {
-  require after.is_on_course(volume, before, volume_before)
-
-  claim after.reads_left(volume, words) <= before.reads_left(volume_before, words)
-
-  takes_no_longer(after, volume, before, volume_before, after.next_inode, after.end_inode)
-}
-
 proof fn takes_no_longer(
   after: Salvage,
   volume: Inodes,
@@ -98,15 +84,6 @@ proof fn first_is_apart(salvage: Salvage, volume: Inodes, from: Size, end: Size)
     == 2 + salvage.to_read(volume, from) + salvage.reads_between(volume, from + 1, end)
 
   if end > from + 1 { first_is_apart(salvage, volume, from, end - 1) }
-}
-
-proof fn reads_each_once(salvage: Salvage, volume: Inodes, end: Size) {
-  require end <= volume.all.size
-
-  claim salvage.reads_between(volume, 0, end)
-    <= 3 * end + volume.all[..end].sum(inode => inodes.length_of(inode))
-
-  if end > 0 { reads_each_once(salvage, volume, end - 1) }
 }
 
 // The job deals with harm that's there now, if the tables are to be trusted.
