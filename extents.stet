@@ -9,7 +9,7 @@ pub data Extent { start: Size, run: Run }
 
 pub fn Extent.end(self) -> Int { @start + @run.count }
 
-pub fn Extent.block_at(self, position: Int) -> Int { @run.first + position - @start }
+pub fn Extent.block_at(self, position: Size) -> Int { @run.first + position - @start }
 
 // `extents` has just enough blocks for `size` bytes, in order. An extent's index there is its slot.
 pub type File { pub readonly size: Size, pub readonly extents: List<Extent> }
@@ -30,7 +30,11 @@ pub fn File.set_size(edit self, size: Size) { @size = size }
 pub fn File.find_block(self, position: Size) -> Size? {
   claim result == @block_at(position)
 
-  if position >= @block_count() { return none }
+  last = try @extents.last()
+  if position >= last.end() { return none }
+
+  // Every write to a reused block asks this, and most files have just one run.
+  if position >= last.start { return last.block_at(position) }
   @extents[@find_slot(position)].block_at(position)
 }
 

@@ -105,7 +105,7 @@ pub fn Salvage.before_growth(edit self, volume: Inodes, inode: Size) {
 
 // Call this once a word of the free map has changed.
 pub fn Salvage.after_word_change(edit self, map: FreeMap, word: Size) {
-  @search.after_change(map, word)
+  if word < @search.passed { @search.look_again(map, word) }
 }
 
 // Makes one read, and returns the job that it calls for.

@@ -27,9 +27,8 @@ pub fn Search.next(edit self, map: FreeMap) -> Space {
   :not_yet
 }
 
-// The hook, which has to hear of every word that has changed.
-pub fn Search.after_change(edit self, map: FreeMap, word: Size) {
-  if word >= @passed { return }
+// Call this once a word that it has passed has changed.
+pub fn Search.look_again(edit self, map: FreeMap, word: Size) {
   if map.free_in(word) == 0 { @refilled.swap_remove(word) } else { @refilled.add(word) }
 }
 
