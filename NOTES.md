@@ -39,4 +39,6 @@ The rest are this package's choices.
 - Of a shared block's owners, the one that a salvage reaches last stays. It doesn't go back to a file that it has left, even if there's room by then.
 - Like an append, a move off a shared block needs both the free total and the free map to say that there's room.
 - A file is reported as `:restored` when the salvage has been through its blocks, if it's still there. One that reads again but still shares a block is both `:restored` and `:left`.
+- After a fault that follows its swap, a salvage may write to a block that the tables don't show as shared, and may report as `:restored` a file that has been overwritten again. `read` still refuses it.
+- A salvage's step may stop short of its budget after it moves a block in a file of many runs.
 - A volume has at most 2^32 blocks.

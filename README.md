@@ -1,5 +1,5 @@
 # repair
-Checks and repairs a volume's link counts and free-space records while the volume stays in use. The package has a simulated volume, in memory, with files, directories and hard links, and a checker that you run a few reads at a time between ordinary calls.
+Checks and repairs a volume's link counts and free-space records while the volume stays in use. The package has a simulated volume, in memory, with files, directories and hard links, and a checker that you run a few reads at a time between ordinary calls. A salvage goes on from a check to undo the harm that wrong records did.
 
 Add it to your project with `stet add DIR local/repair`, where DIR is this folder.
 
@@ -28,7 +28,8 @@ This prints `inode 1: link count was 3, now 1`. demo/main.stet is a longer examp
 | Recover what's left of an overwritten file | `read_unverified` |
 | Simulate a fault | `damage` |
 | Check and repair | `start_check`, `step`, `is_checking`, `phase` |
-| Deal with an orphan | `link` to keep it, or `discard` |
+| Check, repair and undo the harm | `start_salvage`, and then the same |
+| Deal with one orphan | `link` to keep it, or `discard` |
 
 A refused call fails with a `Refusal` and changes nothing. To share a volume between cores, put it behind a lock, as in `locked port Store = Volume { append, start_check, step }`. A step then holds the lock just as any other call does (tests/sharing.tests).
 
@@ -37,7 +38,7 @@ A refused call fails with a `Refusal` and changes nothing. To share a volume bet
 ## Overwritten receipts
 A block that's wrongly marked free can be given to a second file, or to the same file twice, and its owners then write over each other. The rule is that **`read` is refused as `:overwritten` exactly when one of the file's bytes differs from what was written to it.** Otherwise it gives the bytes that were appended and not truncated away. That holds from the moment of the overwrite, with or without a check.
 
-So a file that was written over still reads if its own bytes are all right, and reads again once the wrong ones are truncated away. Checks and appends don't make wrong bytes readable. `read_unverified` gives the bytes as they now lie.
+So a file that was written over still reads if its own bytes are all right, and reads again once the wrong ones are truncated away. Checks and appends don't make wrong bytes readable, but a salvage puts the right ones back. `read_unverified` gives the bytes as they now lie.
 
 Each block remembers who wrote to it last, and is copied for that owner before another one writes. `read` compares the block with that copy, byte for byte. There's no checksum, so no overwrite can go unseen by chance.
 
@@ -53,7 +54,7 @@ Whatever calls come in between, a whole check takes at most:
 - one for the swap;
 - one for each word of the free map (64 blocks), and one for each inode in the `Geometry`.
 
-| Finding | Meaning | Corrected |
+| Finding | Meaning | Corrected by a check |
 |-|-|-|
 | `:link_count(node, mismatch)` | The count wasn't the number of names | Yes |
 | `:marked_free(run)` | Blocks in use were marked free | Yes |
@@ -65,44 +66,74 @@ Whatever calls come in between, a whole check takes at most:
 
 The volume's calls trust its tables, so damage can lose data until the swap. The last three findings report the harm that still shows at the swap. A check doesn't look at bytes, so **a clean report doesn't mean that no receipt was overwritten**: if one of a block's two files let go of it before the swap, the block is at most reported as `:marked_free`. It's `read` that tells. The checker itself trusts the directories and the files' block lists.
 
+## How a salvage works
+`start_salvage(directory)` starts a check, and follows its report with the phase `:salvaging`. `step` drives it all, and `is_checking` is true to the end. That phase goes through the inodes in order, and deals with each as it is when it gets there. Orphans are linked into the directory.
+
+| Finding | Meaning | Corrected |
+|-|-|-|
+| `:name_removed(directory, name)` | A dead name was removed | Yes |
+| `:adopted(file)` | An orphan was linked under its own text, such as "inode 3" | Yes |
+| `:restored(file)` | Wrong bytes were put back as they were written, and the file reads again | Yes |
+| `:left(file, :no_space)` | No block was free, so it couldn't move off a shared one | No |
+| `:left(file, :name_taken)`, `:left(file, :gone)` | An orphan's name was in use, or the directory had been removed | No |
+
+All but one of a shared block's owners move to free blocks, which has no finding. No other block moves. A later salvage tries again at what was left. Like any call, a salvage trusts the tables, so a fault after its swap is left for the next one.
+
+Examining, moving or restoring one block is one read. Whatever calls come in between, the phase takes at most these reads, counted as it begins:
+- three for each inode that had ever been used;
+- one for each name, and one for each block of each file;
+- one for each word of the free map, which it goes through at most once in search of free blocks.
+
 ## Speed
-`stet build bench/main.stet -o tmp/bench && tmp/bench 10000000` checks ten million receipts. On a four-core test machine that took 42 million reads, in about 0.6 s. A step of 256 reads typically took 2 to 4 µs, 99.9% took under 50 µs, and the longest took about 2 ms. The checker's tables are allocated with the volume: 24 bytes for each inode and 24 for every 64 blocks. None of them grows. A record that the report saves takes a few dozen bytes more until its turn, and a word with a shared block takes 512.
+`stet build bench/main.stet -o tmp/bench && tmp/bench 10000000` checks ten million receipts. On a four-core test machine that took 42 million reads, in about 0.6 s. A step of 256 reads typically took 2 to 4 µs, 99.9% took under 50 µs, and the longest took about 2 ms. The checker's tables are allocated with the volume: 32 bytes for each inode and 24 for every 64 blocks. None of them grows. A record that the report saves takes a few dozen bytes more until its turn, and a word with a shared block takes 512.
+
+### What a salvage costs
+test/salvage.stet salvages a million receipts in one directory and a ledger of 100 MB, in blocks of 512 bytes, with 2,000 overwritten blocks, 1,000 dead names and 1,000 orphans. It files a receipt and adds to the ledger after each step. The last phase took 4.3 million reads, of a limit of 5.3 million, in about 0.1 s. A step of 256 reads typically took 4 µs, 99.9% took about 50 µs or less, and the longest took under 0.2 ms.
+
+Two things can make a step longer than its reads suggest:
+- **Moving a block out of a run** shifts the file's later runs along a list, and may grow that list. A step ends early once it has shifted 256 runs for each read of its budget. On files of 100 MB in up to 195,000 runs, with every run harmed, 99.9% of the steps took under 0.25 ms, and the longest took 4 ms.
+- **Linking an orphan** may grow the directory's hash table, as any new name may. At about a million names that took 33 ms, so give a salvage a directory of its own.
+
+Each run takes 8 bytes more so that a salvage can find a block by its position. With the salvage's table, that makes the benchmark's ten million receipts take 3.9 GB where they took 3.5.
 
 ### What verified reads cost
-- **Memory.** Each block takes 16 bytes more, which is 3% with blocks of 512 bytes. Each owner that's written over also takes a copy of the block and about 100 bytes, until it lets go of the block. A healthy volume has no copies.
-- **Appends and truncations** take time for the blocks that they touch. Appending 8 bytes and truncating them off again takes about 16 ns, whether the file has 356 bytes or 100 MB (test/large_file.stet). Keeping track of writers makes the benchmark's calls, on blocks of 8 bytes, about 5 to 20% slower.
+- **Memory.** Each block takes 16 bytes more, which is 3% with blocks of 512 bytes. Each owner that's written over also takes a copy of the block and about 100 bytes, until it lets go of the block or is salvaged. A healthy volume has no copies.
+- **Appends and truncations** take time for the blocks that they touch. Appending 8 bytes and truncating them off again takes about 17 ns, whether the file has 356 bytes or 100 MB (test/large_file.stet). Keeping track of writers makes the benchmark's calls, on blocks of 8 bytes, about 5 to 20% slower.
 - **While a volume has any copies,** reading, writing or freeing a block takes a lookup in a hash table. With 200,000 copies, that added about 3 ms to a call on 100 MB, and the append that last grew the table took 2 ms. With none, a read costs no more than `read_unverified`.
 
 ## What's proved
 These hold for any order of calls, faults and steps. They're claims on `Volume` and its calls in repair.stet, so a call that's added later has to keep them too. They compare the tables with a plain count of the records (counting.stet), and the findings with what that count says is wrong (truth.stet).
 - **Each change is counted exactly once.** Between any two calls during a scan, the shadow link counts, free map and free total equal a count of the covered records, and so does the number of dead names. The shadow tables are empty when a check starts.
-- **A healthy volume never draws a complaint.** A new volume is healthy, every call but `damage` keeps it so, and no step on one has a finding. Healthy means that the tables are right, that there's no orphan, dead name or shared block, that each directory has one name, and that no earlier damage is still being reported.
-- **Corrections go in only once everything is covered.** A scan can only end in the swap, and no other step changes a live table.
+- **A healthy volume never draws a complaint.** A new volume is healthy, every call but `damage` keeps it so, and no step of a check on one has a finding. Healthy means that the tables are right, that there's no orphan, dead name or shared block, that each directory has one name, and that no earlier damage is still being reported.
+- **Corrections go in only once everything is covered.** A scan can only end in the swap, and no other step of a check changes a live table.
 - **The tables that go in are right,** however wrong the old ones were, and stay right until the next `damage`.
-- **The report is true and complete.** Each finding, with its numbers, is true of the volume just before the swap. A check can't end until a step has reported every record that was then wrong, every orphan and shared block, and any dead names. It reports each of them exactly once.
-- **A check ends within the reads given above.** Each step of a running check makes at least one, and no call or fault raises the limit on those that are left.
-- **A step keeps to its budget.** It reports no more reads than its budget. For each of those, it moves the scan or compares a record at most once, fetches and counts at most one name or run, and returns at most 192 findings. It never loops forever.
+- **The report is true and complete.** Each of a check's findings, with its numbers, is true of the volume just before the swap. A check can't end until a step has reported every record that was then wrong, every orphan and shared block, and any dead names. It reports each of them exactly once.
+- **A check ends within the reads given above, and so does a salvage's last phase.** Each of their steps makes at least one, and no call or fault raises the limit on those that are left.
+- **A step keeps to its budget.** It reports no more reads than its budget. For each of those, a check moves the scan or compares a record at most once, and fetches and counts at most one name or run. A salvage takes its walk and its search for space further at most once, and moves or restores at most one block. Either returns at most 192 findings for each. It never loops forever.
 - **While the tables are right, `discard` never frees a file that has a name.**
 - **A read that succeeds gives exactly what was written to the file, and a file's read is refused only if its bytes are wrong,** so that `read_unverified` gives something else. What was written starts empty, and changes only by that file's own appends and truncations.
-- **A check never changes a name or a byte,** and a refused call changes nothing.
+- **A check never changes a name or a byte,** and a refused call changes nothing. Only the steps of a salvage's last phase do, and a plain check never gets to that phase.
+- **A salvage never frees a file, changes a name that leads to something, or changes what was written to a file.** While the tables are right, as they are from its swap until the next fault, a file that reads before a step reads after it.
+- **On a healthy volume where nothing was overwritten, a salvage changes and reports nothing.** A new volume is like that, and every call but `damage` keeps it so.
 
 ### Where the proofs stop
 - They're about calls that return. That no call panics isn't proved: see the checks at run time below.
-- A step's work is counted in calls of the functions that fetch, count and compare records. A loop that went around those wouldn't be counted. How long a read, the swap or the hook takes is only measured, by the benchmark.
+- A step's work is counted in calls of the functions that fetch, count and compare records, or search for and put back blocks. A loop that went around those wouldn't be counted. How long a read, the swap or the hook takes is only measured, by the benchmark.
 - They take the directories and the files' block lists as the truth, and faults to be those that `damage` makes.
 
 ## What's only tested
+- **A salvage does its whole job.** If it leaves nothing and no fault comes after its swap, then every file reads, no copy remains and the next check has no findings. Its findings say just what it did, once each, it leaves only what it can't do, and only shared blocks move. Each step is held to that among random calls and faults, and for every placing of two calls in two small salvages (tests/salvaging.tests).
 - **The volume's calls do what was asked:** which of them are accepted, and where names end up. They're compared with a plain model.
 - **A file's bytes go wrong only if another owner writes to one of its blocks,** so any other file always reads. That's compared with a ledger of all writes, on badly damaged volumes. The same test sees that no copy outlives its owner.
 - **After the swap, an append is accepted whenever it fits,** and moves a file off a shared block only if it would write there.
 - **A small edit is about as fast on a large file as on a small one.**
 - **On a healthy volume, calls go as they would without a check.** They're compared with an unchecked twin.
 - **Old damage does no more harm after the swap.** No call changes a byte that it wasn't asked to, leaves a dead name or gives a block a second owner.
-- **A step's read hides no work that grows with the volume.** The memory that it asks for is held to a limit, on badly damaged volumes.
-- **Findings have the right text,** and `is_corrected` is false of just those that the next check repeats.
+- **A step's read hides no work that grows with the volume.** The memory that it asks for is held to a limit, on badly damaged volumes. A salvage has the two exceptions under "What a salvage costs".
+- **Findings have the right text,** and `is_corrected` is false of just those of a check's that the next check repeats, and of `:left`.
 - **Several cores can share a volume behind a lock.**
 
 The proved rules are tested as well, against a separate stop-the-world recount. That's done among random calls and faults, which include calls on orphans and on nodes that are gone, and for every placing of two or three calls in two small checks.
 
 ## What's checked at run time
-Indexes and sums are, where they aren't proved. So is what an edit of a file or a directory takes for granted: that the inode is of that kind, that a name to add is unused, and that a name or a run to remove is there. A failure would be a bug in this package, and panics. A `Geometry`, a budget or a flipped block that's out of range is the caller's mistake, and panics too.
+Indexes and sums are, where they aren't proved. So is what an edit of a file or a directory takes for granted: that the inode is of that kind, that a name to add is unused, and that a name, a run or a block to remove is there. So is that a word which a salvage has noted as having a free block still has one. A failure would be a bug in this package, and panics. A `Geometry`, a budget or a flipped block that's out of range is the caller's mistake, and panics too.
