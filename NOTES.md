@@ -7,14 +7,17 @@ None.
 1. A healthy volume never draws a complaint, however calls interleave with the scan.
 2. Each live change is counted exactly once in the shadow tables, even a move across the scan position.
 3. A correction is installed only after the scan has covered everything that it depends on.
-4. A check reports every record that was wrong, once, and no other, and leaves the tables right.
+4. A check reports every record that was wrong, once, and no other, and leaves the tables right. One that's canceled before its swap corrects and reports nothing.
 5. A step never holds up callers for more reads than it was allowed, and a check ends within a number of reads that's fixed when it starts, whatever calls are made. So does a salvage's last phase, from when that begins.
 6. A check never changes a name or a byte of a receipt, and on a healthy volume every call goes as it would without one. Only the steps of a salvage's last phase may change them, and on a healthy volume those change and report nothing.
 7. Once the tables have been swapped, earlier damage does no more harm to any file.
 8. A read that succeeds gives exactly what was written to that file, whatever the damage.
 9. A file whose blocks no other owner has written to always reads. Wrong bytes that were moved to a new block still count as written over, until a salvage puts them back.
 10. A salvage never frees a file, removes a name that leads to something, or changes what was written to a file. Unless a fault comes after its swap, it never makes a readable file unreadable, even between steps.
-11. If a salvage leaves nothing and no fault comes after its swap, then every file reads at its end and the next check has no findings, whatever calls came between its steps.
+11. If a salvage isn't canceled and leaves nothing, and no fault comes after its swap, then every file reads at its end and the next check has no findings, whatever calls came between its steps.
+12. `cancel` never changes a name, a byte, a link count or the free space, or whether a file reads, and never cuts a report short.
+13. Canceling is about as quick on ten million receipts as on ten.
+14. A check or a salvage that isn't canceled goes the same way, read for read, whatever was canceled before it.
 
 ## Other rules
 The owner has settled these seven.
@@ -34,7 +37,8 @@ The rest are this package's choices.
 - An append is refused if either the free total or the free map says that there's no room.
 - An append never writes to a block that a check has found to be shared. A file that ends partway through one moves those bytes to a new block, so that append needs one more free block.
 - A fault that comes after the swap is left for the next check.
-- A check or a salvage can't be canceled. One that isn't stepped waits, and its hook goes on working.
+- A check or a salvage that isn't stepped waits until it's canceled, and its hook goes on working.
+- If a salvage is canceled after it has put back a file's last wrong bytes but before it has said so, the file reads, and no salvage reports it as `:restored`.
 - A salvage removes a dead name that's in an orphan's way, so only a live one makes it `:name_taken`.
 - Of a shared block's owners, the one that a salvage reaches last stays. It doesn't go back to a file that it has left, even if there's room by then.
 - Like an append, a move off a shared block needs both the free total and the free map to say that there's room.
