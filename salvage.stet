@@ -12,10 +12,9 @@ import ./counting
 import ./findings { Finding }
 import ./free_map { FreeMap, Run }
 import ./inodes { Inodes, Node, Owner }
+import ./limits { Limits, no_limit }
 import ./search { Search }
 import ./tables { Tables }
-
-const no_limit: Size = Size.largest()
 
 pub type Job =
   | remove_name(Node, Text)
@@ -49,7 +48,7 @@ pub type Salvage {
   end_inode: Size = 0,
 
   // For each of those that has grown, how much of it has to be read.
-  limits: List<Size>,
+  limits: Limits,
   visit: Visit? = none,
   pub readonly search: Search = Search(),
 }
@@ -64,9 +63,7 @@ pub spec fn Salvage.reads_left(self, volume: Inodes, words: Int) -> Int {
     + max(words - @search.passed, 0)
 }
 
-pub fn Salvage.new(inode_count: Size) -> Salvage {
-  Salvage { limits: List.filled(inode_count, no_limit) }
-}
+pub fn Salvage.new(inode_count: Size) -> Salvage { Salvage { limits: Limits(inode_count) } }
 
 pub fn Salvage.is_running(self) -> Bool { @visit is not none or @next_inode < @end_inode }
 
@@ -87,19 +84,20 @@ pub fn Salvage.begin(edit self, volume: Inodes) {
   @is_due = false
   @next_inode = 0
   @end_inode = volume.all.size
+  @limits.clear()
 }
 
 // Call this before an inode gains a name or a block.
 pub fn Salvage.before_growth(edit self, volume: Inodes, inode: Size) {
-  claim @is_as_far_as(old self) and @limits.size == old @limits.size
-  claim every index, limit in @limits { limit <= (old @limits)[index] }
+  claim @is_as_far_as(old self) and @limits.all().size == (old @limits).all().size
+  claim every index, limit in @limits.all() { limit <= (old @limits).all()[index] }
   claim if @next_inode <= inode < @end_inode {
-    @limits.get(inode) is some(limit) and limit <= volume.length_at(inode) + 1
+    @limits.all().get(inode) is some(limit) and limit <= volume.length_at(inode) + 1
   }
 
   if @next_inode <= inode < @end_inode {
     // An append that moves a file's tail has just let go of its last block, so allow for that.
-    @limits[inode] = min(@limits[inode], volume.length(inode) + 1)
+    @limits.lower(inode, volume.length(inode) + 1)
   }
 }
 
@@ -151,7 +149,7 @@ fn Salvage.go_on(edit self, volume: Inodes, store: Blocks, live: Tables) -> Job?
 fn Salvage.enter(edit self, volume: Inodes, live: Tables) -> Job? {
   inode = @next_inode
   @next_inode += 1
-  length = min(volume.length(inode), replace(edit @limits[inode], no_limit))
+  length = min(volume.length(inode), @limits.get(inode))
   node = volume.node_at(inode)
   if length > 0 { @visit = Visit { node, length } }
   if volume.all[inode] is :file(_) and live.links[inode] == 0 { :adopt(node) } else { none }

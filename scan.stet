@@ -12,9 +12,8 @@ part proofs/scan
 
 import ./counting { Region, Subject, count, everywhere }
 import ./inodes { Inodes, Place, Record }
+import ./limits { Limits, no_limit }
 import ./tables { Change, Tables }
-
-const no_slot: Size = Size.largest()
 
 pub type Scan {
   // This place and every later one are covered.
@@ -22,15 +21,14 @@ pub type Scan {
 
   // For each inode that has grown before the scan entered it, this slot and the rest are covered
   // too.
-  pub readonly first_new_slots: List<Size>,
+  pub readonly first_new_slots: Limits,
 
   // How many covered names lead to a file that has been freed.
   pub readonly dead_names: Int = 0,
 }
-  claim every inode in @position.inode..@first_new_slots.size { @first_new_slots[inode] == no_slot }
 
 pub spec fn Scan.covered(self) -> Region {
-  Region { start: @position, first_slots: @first_new_slots }
+  Region { start: @position, first_slots: @first_new_slots.all() }
 }
 
 // Each covered record has been counted exactly once, and nothing else has.
@@ -54,15 +52,11 @@ spec fn Scan.reads_below(self, volume: Inodes, end: Int) -> Int {
 }
 
 spec fn Scan.slots_to_read(self, volume: Inodes, inode: Int) -> Int {
-  min(
-    volume.slots(inode),
-    if 0 <= inode < @first_new_slots.size { @first_new_slots[inode] } else { no_slot },
-  )
+  slots = @first_new_slots.all()
+  min(volume.slots(inode), if 0 <= inode < slots.size { slots[inode] } else { no_limit })
 }
 
-pub fn Scan.new(inode_count: Size) -> Scan {
-  Scan { first_new_slots: List.filled(inode_count, no_slot) }
-}
+pub fn Scan.new(inode_count: Size) -> Scan { Scan { first_new_slots: Limits(inode_count) } }
 
 pub fn Scan.start(edit self, volume: Inodes, edit shadow: Tables) {
   proved require @is_complete() and shadow.are_empty()
@@ -75,6 +69,7 @@ pub fn Scan.start(edit self, volume: Inodes, edit shadow: Tables) {
 
   shadow.add(:name(inodes.root.index))
   @position = Place { inode: volume.all.size, slot: 0 }
+  @first_new_slots.clear()
   @dead_names = 0
   prove every subject: Subject {
     count(volume, @covered(), subject) == Int(subject == :inode(0))
@@ -86,7 +81,7 @@ pub fn Scan.start(edit self, volume: Inodes, edit shadow: Tables) {
 pub fn Scan.covers(self, place: Place) -> Bool {
   claim result == @covered().has(place.inode, place.slot)
 
-  if place.inode < @position.inode { return place.slot >= @first_new_slots[place.inode] }
+  if place.inode < @position.inode { return place.slot >= @first_new_slots.get(place.inode) }
   place.inode > @position.inode or place.slot >= @position.slot
 }
 
@@ -142,7 +137,7 @@ fn Scan.read_next(edit self, volume: Inodes, edit shadow: Tables) {
 
   Place { inode, slot } = @position
   if slot == 0 {
-    first_new = replace(edit @first_new_slots[inode - 1], no_slot)
+    first_new = @first_new_slots.get(inode - 1)
     @position = Place { inode: inode - 1, slot: min(volume.slot_count(inode - 1), first_new) }
   } else if volume.record(Place { inode, slot: slot - 1 }) is some(record) {
     @add(edit shadow, record)
@@ -163,19 +158,17 @@ fn Scan.read_next(edit self, volume: Inodes, edit shadow: Tables) {
 // Call this before an inode gains a slot.
 pub fn Scan.before_growth(edit self, volume: Inodes, inode: Size) {
   claim @dead_names == old @dead_names and @position == old @position
-  claim @first_new_slots.size == old @first_new_slots.size
-    and every index, slot in @first_new_slots { slot <= (old @first_new_slots)[index] }
+  claim @first_new_slots.all().size == (old @first_new_slots).all().size
+    and every index, slot in @first_new_slots.all() { slot <= (old @first_new_slots).all()[index] }
   claim inode >= @position.inode
-    or (@first_new_slots.get(inode) is some(slot) and slot <= volume.slots(inode))
+    or (@first_new_slots.all().get(inode) is some(slot) and slot <= volume.slots(inode))
   claim every subject: Subject {
     count(volume, @covered(), subject) == count(volume, (old self).covered(), subject)
   } by {
     counting.regions_differ(volume, (old self).covered(), @covered(), @position, subject)
   }
 
-  if inode < @position.inode {
-    @first_new_slots[inode] = min(@first_new_slots[inode], volume.slot_count(inode))
-  }
+  if inode < @position.inode { @first_new_slots.lower(inode, volume.slot_count(inode)) }
 }
 
 // The hook, which has to hear of every change to the primary records.

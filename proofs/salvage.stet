@@ -8,7 +8,7 @@ spec fn Visit.reads_left(self) -> Int { max(@length - @done, 0) + 1 }
 spec fn Salvage.to_read(self, volume: Inodes, inode: Int) -> Int {
   min(
     volume.length_at(inode) + 1,
-    if 0 <= inode < @limits.size { @limits[inode] } else { no_limit },
+    if 0 <= inode < @limits.all().size { @limits.all()[inode] } else { no_limit },
   )
 }
 

@@ -53,7 +53,7 @@ pub fn expect_exact_shadow(volume: Volume) {
   scan = volume.checker.scan
   covered = recount_where(volume, (inode, slot) => {
     (inode, slot) >= (scan.position.inode, scan.position.slot)
-      or slot >= scan.first_new_slots[inode]
+      or slot >= scan.first_new_slots.get(inode)
   })
 
   covered.expect_in(volume.checker.spare)
