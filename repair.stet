@@ -58,9 +58,9 @@ pub type Volume {
   claim @checker.fits(@inodes, @tables)
   claim @checker.audit.is_in_time(@inodes, @tables)
   claim if @checker.phase() is :idle { not @salvage.is_due } else { not @salvage.is_running() }
-  // No call or fault ends a check or a salvage, drops something from a report, or makes either
-  // take more reads.
-  claim every method except [step, step_salvage, start_check, start_salvage] {
+  // No other call or fault ends a check or a salvage, drops something from a report, or makes
+  // either take more reads.
+  claim every method except [step, step_salvage, start_check, start_salvage, cancel] {
     @keeps_check_on_course(old self)
   }
   claim every pub method except [step] {
@@ -407,6 +407,9 @@ pub fn Volume.start_salvage(edit self, directory: Node) fails Refusal {
   @start_check()
   @salvage.request(directory)
 }
+
+// Ends a salvage's last phase, or calls it off if it hasn't begun.
+pub fn Volume.cancel(edit self) { @salvage.cancel() }
 
 pub fn Volume.phase(self) -> Phase {
   if @salvage.is_running() { :salvaging } else { @checker.phase() }

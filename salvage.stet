@@ -85,6 +85,15 @@ pub fn Salvage.begin(edit self, volume: Inodes) {
   @next_inode = 0
   @end_inode = volume.all.size
   @limits.clear()
+  @search = Search()
+}
+
+// Ends the last phase, or calls it off if it's still due. Freeing what the search has noted could
+// take a while, so that's left to the next `begin`.
+pub fn Salvage.cancel(edit self) {
+  @is_due = false
+  @next_inode = @end_inode
+  @visit = none
 }
 
 // Call this before an inode gains a name or a block.
@@ -103,7 +112,7 @@ pub fn Salvage.before_growth(edit self, volume: Inodes, inode: Size) {
 
 // Call this once a word of the free map has changed.
 pub fn Salvage.after_word_change(edit self, map: FreeMap, word: Size) {
-  if word < @search.passed { @search.look_again(map, word) }
+  if word < @search.passed and @is_running() { @search.look_again(map, word) }
 }
 
 // Makes one read, and returns the job that it calls for.

@@ -6,7 +6,7 @@ import ./calls
 const block_0 = Run { first: 0, count: 1 }
 
 // Returns a new volume, its directory lost, and its empty files a and b.
-fn new_volume(block_count: Int = 4) -> (Volume, Node, Node, Node) {
+pub fn new_volume(block_count: Int = 4) -> (Volume, Node, Node, Node) {
   var volume = Volume(Geometry { inode_count: 8, block_count, block_size: 8 })
   lost = volume.create_directory(root, "lost")
   a = volume.create_file(root, "a")
@@ -15,7 +15,7 @@ fn new_volume(block_count: Int = 4) -> (Volume, Node, Node, Node) {
 }
 
 // Returns the same, once b's "KES 900" has overwritten a's "KES 500".
-fn clash(block_count: Int = 4) -> (Volume, Node, Node, Node) {
+pub fn clash(block_count: Int = 4) -> (Volume, Node, Node, Node) {
   var (volume, lost, a, b) = new_volume(block_count)
   volume.append(a, "KES 500")
   volume.damage(:flip_block(0))
@@ -39,7 +39,7 @@ fn salvage(edit volume: Volume, lost: Node) -> List<Finding> {
   finish(edit volume)
 }
 
-fn step_to(edit volume: Volume, phase: Phase) {
+pub fn step_to(edit volume: Volume, phase: Phase) {
   while volume.phase() != phase { _ = volume.step(1) }
 }
 
@@ -54,7 +54,7 @@ fn kill(edit volume: Volume, name: Str) {
 }
 
 // Removes a file's only name, which is in the root, and leaves it an orphan.
-fn make_orphan(edit volume: Volume, name: Str) {
+pub fn make_orphan(edit volume: Volume, name: Str) {
   volume.damage(:link_count(volume.lookup(root, name), 2))
   volume.remove(root, name)
 }
