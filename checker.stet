@@ -20,7 +20,8 @@ pub data Progress { reads: Size, findings: List<Finding> }
 
 pub type Checker {
   // These are the shadow tables until the swap, the retired ones after it, and empty between
-  // checks. They're allocated with the volume, so that starting a check holds nobody up.
+  // checks but for a canceled scan's leftovers. They're allocated with the volume, so that starting
+  // a check holds nobody up.
   pub readonly spare: Tables,
   pub readonly is_scanning: Bool = false,
   pub readonly scan: Scan,
@@ -40,7 +41,7 @@ pub spec fn Checker.fits(self, volume: Inodes, live: Tables) -> Bool {
 
 pub fn Checker.new(volume: Inodes, inode_count: Size, block_count: BlockCount) -> Checker {
   spare = Tables.new(inode_count, block_count)
-  Checker { scan: Scan.new(inode_count), audit: Audit.new(volume, spare), spare }
+  Checker { scan: Scan.new(spare), audit: Audit.new(volume, spare), spare }
 }
 
 pub fn Checker.phase(self) -> Phase {
@@ -54,6 +55,13 @@ pub fn Checker.start(edit self, volume: Inodes) {
 
   @scan.start(volume, edit @spare)
   @is_scanning = true
+}
+
+// Ends a scan. A report has to go on, since its corrections are already in.
+pub fn Checker.cancel(edit self) {
+  if not @is_scanning { return }
+  @scan.cancel()
+  @is_scanning = false
 }
 
 pub fn Checker.step(edit self, volume: Inodes, edit live: Tables, budget: Budget) -> Progress {
@@ -70,6 +78,7 @@ pub fn Checker.step(edit self, volume: Inodes, edit live: Tables, budget: Budget
     proof scan.ends_right(@scan, volume, @spare)
     swap(edit live, edit @spare)
     found = @audit.start(volume, live, edit @spare, @scan.dead_names)
+    @scan.finish()
     @is_scanning = false
     Progress { reads: 1, findings: found }
   }
@@ -83,6 +92,7 @@ pub fn Checker.apply(edit self, volume: Inodes, edit live: Tables, change: Chang
   claim @audit.is_as_far_as(old @audit)
   claim live.follow(old live, change, everywhere()) and @phase() == (old self).phase()
 
+  if @scan.leftovers.may_exist { @scan.sweep_for(edit @spare, change) }
   if @is_scanning {
     @scan.pass_on(edit @spare, change)
   } else if @audit.is_running() {

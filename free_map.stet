@@ -186,6 +186,13 @@ pub fn FreeMap.take_word(edit self, word: Size) -> u64 {
   replace(edit @used[word], 0)
 }
 
+// Frees all of a word's blocks, however many owners they have.
+pub fn FreeMap.clear_word(edit self, word: Size) {
+  @free_count += @used[word].count_ones()
+  @used[word] = 0
+  @extra_owners[word] = none
+}
+
 fn FreeMap.change_extra_owners(edit self, word: Size, bits: u64, change: Int) {
   proved require word < @used.size
 

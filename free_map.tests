@@ -34,6 +34,13 @@ test "a block with two owners is freed by the second to let go" {
   expect map.used == [0] and map.free_count == 8 and map.extra_owners[0] is none
 }
 
+test "clearing a word frees its blocks, even shared ones, and no others" {
+  var map = FreeMap.new(128)
+  for added in [run(0, 3), run(2, 2), run(64, 1)] { map.add(added) }
+  map.clear_word(0)
+  expect map.used == [0, 1] and map.shared_in(0) == 0 and map.free_count == 127
+}
+
 type Step = add(u8, u8) | remove(u8)
 
 test "the map agrees with a plain list of the runs that are held" (steps: List<Step>) {

@@ -408,8 +408,12 @@ pub fn Volume.start_salvage(edit self, directory: Node) fails Refusal {
   @salvage.request(directory)
 }
 
-// Ends a salvage's last phase, or calls it off if it hasn't begun.
-pub fn Volume.cancel(edit self) { @salvage.cancel() }
+// Ends a check or a salvage at once, and undoes nothing. Only a report that has begun goes on to
+// its end as it's stepped, and then no last phase follows it.
+pub fn Volume.cancel(edit self) {
+  @checker.cancel()
+  @salvage.cancel()
+}
 
 pub fn Volume.phase(self) -> Phase {
   if @salvage.is_running() { :salvaging } else { @checker.phase() }

@@ -2,6 +2,7 @@
 
 import ../repair { Finding, Mismatch, Progress, Volume, root }
 import ./calls
+import ./recount
 import ./salvage { clash, make_orphan, new_volume, step_to }
 
 // Takes the remaining steps, none of which may be of a salvage's last phase.
@@ -27,6 +28,47 @@ test "canceling with nothing running has no effect on a later check" {
   volume.damage(:link_count(a, 3))
   volume.start_check()
   expect finish_report(edit volume) == [:link_count(a, Mismatch { recorded: 3, actual: 1 })]
+}
+
+test "a canceled scan corrects nothing, and a salvage can start straight away" {
+  var (volume, lost, a, _) = new_volume()
+  volume.damage(:link_count(a, 3))
+  volume.start_check()
+  for _ in 0..2 { _ = volume.step(1) }
+  for _ in 0..2 { volume.cancel() }
+  expect_ended(edit volume)
+  expect volume.link_count(a) == 3
+  volume.start_salvage(lost)
+  expect volume.phase() is :scanning
+}
+
+test "a check counts nothing that a canceled scan counted, whether it's still there or gone" {
+  var (volume, lost, a, b) = new_volume(block_count: 200)
+  volume.append(a, "x".repeat(8 * 150))
+  volume.append(b, "KES 900")
+  volume.link(lost, "copy", b)
+  volume.start_salvage(lost)
+  for _ in 0..each(0..=recount.scan_length(volume)) { _ = volume.step(1) }
+  volume.cancel()
+
+  // The next scan has no reason to visit the words that were a's alone.
+  is_removed_first = each(true, false)
+  if is_removed_first { volume.remove(root, "a") }
+  volume.start_check()
+  if not is_removed_first { volume.remove(root, "a") }
+  expect finish_report(edit volume).is_empty()
+  expect volume.free_blocks() == 199 and volume.link_count(b) == 2
+  recount.recount(volume).expect_in(volume.tables)
+}
+
+test "what grew ahead of a canceled scan is read by the next" {
+  var (volume, lost, a, _) = new_volume()
+  volume.start_check()
+  volume.link(lost, "copy", a)
+  volume.append(a, "KES 500")
+  volume.cancel()
+  volume.start_check()
+  expect finish_report(edit volume).is_empty()
 }
 
 test "a canceled check's report goes on to its end" {
