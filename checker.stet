@@ -92,11 +92,13 @@ pub fn Checker.apply(edit self, volume: Inodes, edit live: Tables, change: Chang
   claim @audit.is_as_far_as(old @audit)
   claim live.follow(old live, change, everywhere()) and @phase() == (old self).phase()
 
-  if @scan.leftovers.may_exist { @scan.sweep_for(edit @spare, change) }
   if @is_scanning {
+    if @scan.leftovers.may_exist { @scan.sweep_for(edit @spare, change) }
     @scan.pass_on(edit @spare, change)
   } else if @audit.is_running() {
     @audit.before(volume, live, change)
+  } else if @scan.leftovers.may_exist {
+    @scan.sweep_for(edit @spare, change)
   }
 
   live.apply(change)

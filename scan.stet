@@ -10,6 +10,7 @@
 
 part proofs/scan
 
+import hint
 import ./counting { Region, Subject, count, everywhere }
 import ./inodes { Inodes, Place, Record }
 import ./leftovers { Leftovers }
@@ -189,6 +190,8 @@ pub fn Scan.before_growth(edit self, volume: Inodes, inode: Size) {
 
 // While there may be leftovers, this has to hear of every change first, even with no scan running.
 pub fn Scan.sweep_for(edit self, edit shadow: Tables, change: Change) {
+  // Inlining this rare case slows down every call.
+  hint.no_inline()
   match change {
     :added(_, record) | :removed(_, record) => @leftovers.sweep(edit shadow, record)
     :allocated(_) => {}
