@@ -1,3 +1,6 @@
+import random { Rng }
+import ./tests/calls
+
 fn small_volume() -> Volume {
   Volume(Geometry { inode_count: 6, block_count: 8, block_size: 4 })
 }
@@ -286,4 +289,69 @@ test "a node that only a copy of the volume has is gone, so its vacant inode can
   stranger = twin.create_file(root, "b")
   expect not volume.exists(stranger)
   expect volume.damage(:link_count(stranger, 3)) fails :gone
+}
+
+// Returns the same volume, as it would be if no check or salvage had ever been started on it.
+fn with_no_past(volume: Volume) -> Volume {
+  inode_count = volume.inodes.capacity
+  Volume {
+    ..volume,
+    checker: Checker.new(volume.inodes, inode_count, volume.tables.free_map.block_count),
+    salvage: Salvage.new(inode_count),
+  }
+}
+
+fn expect_same_contents(a: Volume, b: Volume) {
+  expect a.inodes == b.inodes and a.blocks == b.blocks and a.tables == b.tables
+}
+
+// Makes the same calls, and now and then the same fault, on both.
+fn act_on_both(edit rng: Rng, edit volume: Volume, edit twin: Volume) {
+  for _ in 0..rng.below(4) {
+    if rng.chance(0.2) {
+      fault = calls.random_damage(edit rng, volume)
+      volume.damage(fault)
+      twin.damage(fault)
+    }
+
+    call = calls.random_call(edit rng, volume)
+    expect calls.make(edit volume, call) == calls.make(edit twin, call)
+  }
+}
+
+test "a check or a salvage goes the same way whatever was canceled before it" (seed: u64) {
+  var rng = random.new(seed), volume = calls.used_volume(edit rng, 0.3)
+  for _ in 0..12 {
+    var twin = with_no_past(volume)
+    for _ in 0..rng.below(8) { act_on_both(edit rng, edit volume, edit twin) }
+    if rng.chance(0.3) {
+      volume.start_check()
+      twin.start_check()
+    } else {
+      volume.start_salvage(root)
+      twin.start_salvage(root)
+    }
+
+    // One that's to be canceled while :idle runs to its end. The twin is never canceled.
+    phase = Phase.all[rng.below(Phase.all.size)]
+    var is_canceled = false
+    while volume.is_checking() {
+      act_on_both(edit rng, edit volume, edit twin)
+      expect volume.phase() == twin.phase()
+      if volume.phase() == phase and rng.chance(0.15) {
+        volume.cancel()
+        is_canceled = true
+        expect volume.phase() == if phase is :reporting { Phase.reporting } else { Phase.idle }
+      }
+
+      budget = rng.between(1, 4)
+      if volume.is_checking() { expect volume.step(budget) == twin.step(budget) }
+      expect_same_contents(volume, twin)
+      expect not (is_canceled and volume.phase() is :salvaging)
+    }
+
+    expect is_canceled or not twin.is_checking()
+    if rng.chance(0.5) { volume.cancel() }
+    expect_same_contents(volume, twin)
+  }
 }

@@ -187,6 +187,17 @@ test "every placing of two calls in a small check keeps the rules" {
   explore(volume, Observer {}, choices, 2)
 }
 
+test "a check keeps the rules wherever the last was canceled, with a call before and during it" {
+  var (volume, choices) = small_world()
+  if each(false, true) { volume.damage(:link_count(volume.lookup(root, "a"), 1)) }
+  volume.start_check()
+  for _ in 0..each(0..=recount.scan_length(volume)) { _ = volume.step(1) }
+  volume.cancel()
+  _ = calls.make(edit volume, choices[each(0..choices.size)])
+  volume.start_check()
+  explore(volume, Observer {}, choices, 1)
+}
+
 test "every placing of three calls on an orphan in a small check keeps the rules" {
   var volume = Volume(Geometry { inode_count: 3, block_count: 3, block_size: 1 })
   orphan = volume.create_file(root, "a")

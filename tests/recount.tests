@@ -47,7 +47,8 @@ pub fn Recount.expect_in(self, found: Tables) {
   expect List.filled_by(used.size, word => found.free_map.shared_in(word)) == shared
 }
 
-// While a scan runs, its shadow tables hold each covered record once, and nothing else.
+// While a scan runs, its shadow tables hold each covered record once, and nothing else but the
+// leftovers of a canceled one.
 pub fn expect_exact_shadow(volume: Volume) {
   if volume.phase() is not :scanning { return }
   scan = volume.checker.scan
@@ -56,7 +57,16 @@ pub fn expect_exact_shadow(volume: Volume) {
       or slot >= scan.first_new_slots.get(inode)
   })
 
-  covered.expect_in(volume.checker.spare)
+  var shadow = copy volume.checker.spare
+  for inode, edit links in shadow.links {
+    if scan.leftovers.has_link(inode) { links = 0 }
+  }
+
+  for word in 0..shadow.free_map.used.size {
+    if scan.leftovers.has_word(word) { shadow.free_map.clear_word(word) }
+  }
+
+  covered.expect_in(shadow)
   expect scan.dead_names == covered.dead_names
 }
 

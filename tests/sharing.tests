@@ -6,6 +6,7 @@ import ./recount
 
 locked port Store = Volume {
   append,
+  cancel,
   create_directory,
   create_file,
   damage,
@@ -63,6 +64,26 @@ test "three tills and a checker run at the same time" {
     for till in 1..=3 {
       receipt = Store.lookup(day, "{till}")
       expect Store.read(receipt) == "KES {till}3".bytes and Store.link_count(receipt) == 1
+    }
+  })
+}
+
+test "an operator cancels while two tills and a checker run" {
+  var volume = Volume(Geometry { inode_count: 16, block_count: 32, block_size: 4 })
+  day = volume.create_directory(root, "day")
+  volume.damage(:link_count(day, 5))
+  simulate(only: [], () => with Store = copy volume {
+    reports = cores.map([0, 1, 2, 3], job => {
+      if job == 0 { return run_check() + run_check() }
+      if job == 3 { Store.cancel() } else { run_till(job, day) }
+      List<Text>()
+    })
+
+    // Whichever check gets to its swap first has to report the correction.
+    expect reports[0] == ["inode 1: link count was 5, now 1"]
+    expect run_check().is_empty() and Store.free_blocks() == 32 - 2 * 2
+    for till in 1..=2 {
+      expect Store.read(Store.lookup(day, "{till}")) == "KES {till}3".bytes
     }
   })
 }
