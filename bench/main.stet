@@ -82,6 +82,11 @@ pub fn run(receipts: Size) {
   store.volume.start_check()
   _ = store.volume.step(receipts)
   store.time_calls("in mid-scan")
+
+  _ = store.volume.step(2 * receipts)
+  store.volume.cancel()
+  store.time_calls("after a canceled scan")
+  store.time_check("after a canceled scan", 4, 0)
 }
 
 fn main() -> u8 {
