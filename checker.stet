@@ -27,9 +27,11 @@ pub type Checker {
   pub readonly scan: Scan,
   pub readonly audit: Audit,
 }
-  // A check leaves the spare tables empty for the next one.
+  // A check leaves the spare tables empty for the next one, but for leftovers if it's canceled.
   claim if @is_scanning {
-    not @audit.is_running()
+    not @audit.is_running() and @spare.free_map.is_consistent()
+  } else if @scan.leftovers.may_exist {
+    @scan.is_complete() and not @audit.is_running() and @scan.leftovers.leave_empty(@spare)
   } else {
     @scan.is_complete() and @audit.has_retired(@spare)
   }
@@ -38,6 +40,13 @@ pub type Checker {
 pub spec fn Checker.fits(self, volume: Inodes, live: Tables) -> Bool {
   live.free_map.block_count == @spare.free_map.block_count and live.skip_vacant(volume)
 }
+
+pub spec fn Checker.will_sweep_all(self, volume: Inodes) -> Bool {
+  @scan.leftovers.will_be_swept(@spare, volume)
+}
+
+// It has no need to hear of changes.
+pub spec fn Checker.is_at_rest(self) -> Bool { @phase() is :idle and not @scan.leftovers.may_exist }
 
 pub fn Checker.new(volume: Inodes, inode_count: Size, block_count: BlockCount) -> Checker {
   spare = Tables.new(inode_count, block_count)
@@ -67,8 +76,11 @@ pub fn Checker.cancel(edit self) {
 pub fn Checker.step(edit self, volume: Inodes, edit live: Tables, budget: Budget) -> Progress {
   proved require @fits(volume, live) and @audit.is_in_time(volume, live)
   proved require if @is_scanning { @scan.is_exact(volume, @spare) }
+  proved require @will_sweep_all(volume)
 
-  if not @is_scanning {
+  if @phase() is :idle {
+    Progress { reads: 0, findings: [] }
+  } else if not @is_scanning {
     (reads, found) = @audit.advance(volume, live, edit @spare, budget)
     Progress { reads, findings: found }
   } else if not @scan.is_complete() {
@@ -91,6 +103,13 @@ pub fn Checker.apply(edit self, volume: Inodes, edit live: Tables, change: Chang
   claim @audit.is_in_time(volume, live) and not @audit.awaits(change)
   claim @audit.is_as_far_as(old @audit)
   claim live.follow(old live, change, everywhere()) and @phase() == (old self).phase()
+  claim @is_scanning == old @is_scanning and @scan.position == old @scan.position
+  claim identical(@scan.first_new_slots, old @scan.first_new_slots)
+  claim if @is_scanning { @scan.follows(@spare, old @scan, old @spare, change) }
+  claim @scan.leftovers.are_among(@spare, old @scan.leftovers, old @spare)
+  claim not @scan.leftovers.are_hit_by(change)
+  claim @spare.free_map.block_count == old @spare.free_map.block_count
+  claim if (old self).is_at_rest() { identical(self, old self) }
 
   if @is_scanning {
     if @scan.leftovers.may_exist { @scan.sweep_for(edit @spare, change) }

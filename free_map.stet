@@ -188,6 +188,11 @@ pub fn FreeMap.take_word(edit self, word: Size) -> u64 {
 
 // Frees all of a word's blocks, however many owners they have.
 pub fn FreeMap.clear_word(edit self, word: Size) {
+  claim if (old self).is_consistent() { @is_consistent() }
+  claim every block: Size {
+    @owners(block) == if block / word_bits == word { 0 } else { (old self).owners(block) }
+  }
+
   @free_count += @used[word].count_ones()
   @used[word] = 0
   @extra_owners[word] = none

@@ -5,8 +5,12 @@
 // That gets them all by the next swap, with no extra reads. An entry that isn't empty was counted
 // from some record, and either that record has changed since, or the next scan comes to it.
 
-import ./inodes { Record }
-import ./tables { Tables }
+part proofs/leftovers
+
+import ./counting { Region, count, everywhere }
+import ./free_map { word_bits }
+import ./inodes { Inodes, Record }
+import ./tables { Change, Tables }
 
 pub type Leftovers {
   // This is true from a scan's being canceled until the next swap.
@@ -38,6 +42,8 @@ pub fn Leftovers.has_word(self, word: Size) -> Bool {
 
 // Makes a leftover of all that's in the shadow tables.
 pub fn Leftovers.declare(edit self) {
+  claim (every inode: Size { @include_link(inode) }) and every block: Size { @include_block(block) }
+
   @may_exist = true
   @cancels += 1
 }
@@ -47,6 +53,9 @@ pub fn Leftovers.forget(edit self) { @may_exist = false }
 
 // Empties the entry that a record counts toward, if that's a leftover.
 pub fn Leftovers.sweep(edit self, edit shadow: Tables, record: Record) {
+  claim @are_swept_from(shadow, old self, old shadow) and not @include(record)
+  claim @may_exist or (identical(self, old self) and identical(shadow, old shadow))
+
   match record {
     :name(inode) => if @has_link(inode) {
       shadow.links[inode] = 0

@@ -4,6 +4,7 @@ pub module
 
 part salvaging, proofs/repair
 
+import cost
 import ./audit { Audit }
 import ./blocks { Blocks }
 import ./checker { Checker }
@@ -53,11 +54,13 @@ pub type Volume {
   search_from: Size = 0,
 }
   // Each change is counted exactly once: whatever calls and faults come during a scan, its shadow
-  // tables equal a plain count of the records that it has covered.
+  // tables equal a plain count of the records that it has covered, leftovers aside.
   claim if @checker.is_scanning { @checker.scan.is_exact(@inodes, @checker.spare) }
+  claim @checker.will_sweep_all(@inodes)
   claim @checker.fits(@inodes, @tables)
   claim @checker.audit.is_in_time(@inodes, @tables)
   claim if @checker.phase() is :idle { not @salvage.is_due } else { not @salvage.is_running() }
+  claim if @salvage.is_running() { @checker.is_at_rest() }
   // No other call or fault ends a check or a salvage, drops something from a report, or makes
   // either take more reads.
   claim every method except [step, step_salvage, start_check, start_salvage, cancel] {
@@ -411,6 +414,31 @@ pub fn Volume.start_salvage(edit self, directory: Node) fails Refusal {
 // Ends a check or a salvage at once, and undoes nothing. Only a report that has begun goes on to
 // its end as it's stepped, and then no last phase follows it.
 pub fn Volume.cancel(edit self) {
+  // It changes no name, byte, link count or free space, and so nothing that `read` goes by.
+  claim identical(self, Volume { ..old self, checker: @checker, salvage: @salvage })
+
+  // Only a report goes on, with all that it had left to say.
+  spec is_reporting = (old self).phase() is :reporting
+  claim @phase() == if is_reporting { Phase.reporting } else { Phase.idle }
+  claim not @salvage.is_due and identical(@checker.audit, old @checker.audit)
+  claim if is_reporting { @reads_left() == (old self).reads_left() }
+
+  // With nothing to call off, as after a cancel, it does nothing.
+  claim if (old self).phase() is :idle | :reporting and not old @salvage.is_due {
+    identical(self, old self)
+  }
+
+  // Its work doesn't depend on the volume.
+  claim cost.steps() <= 20
+  claim never allocates
+  claim never frees
+
+  prove every subject: Subject {
+    counting.count(@inodes, @checker.scan.covered(), subject) <= @count(subject)
+  } by {
+    counting.region_has_no_more(@inodes, @checker.scan.covered(), subject)
+  }
+
   @checker.cancel()
   @salvage.cancel()
 }
@@ -445,6 +473,7 @@ pub fn Volume.step(edit self, budget: Budget) -> Progress {
   claim Inodes.record.calls.size <= result.reads
   claim salvages or Inodes.slot_count.calls.size <= result.reads
   claim salvages or Tables.add.calls.size + FreeMap.take_word.calls.size <= result.reads
+  claim salvages or FreeMap.clear_word.calls.size <= result.reads
   claim Salvage.read_next.calls.size <= result.reads and Volume.do_job.calls.size <= result.reads
   claim Search.next.calls.size <= result.reads and Blocks.put_back.calls.size <= result.reads
 
@@ -611,7 +640,7 @@ fn Volume.add_entry(edit self, directory: Node, name: Str, node: Node) {
   proved require node.index != 0 and @inodes.has(node)
 
   claim @keeps_files(old self) and @inodes.keeps_live_names(old @inodes)
-  claim if (old @checker).phase() is :idle { identical(@checker, old @checker) }
+  claim if (old @checker).is_at_rest() { identical(@checker, old @checker) }
   claim @inodes.has_same_nodes(old @inodes)
   claim every subject: Subject {
     @count(subject) == (old self).count(subject) + weight(:name(node.index), subject)
@@ -627,7 +656,7 @@ fn Volume.remove_entry(edit self, directory: Node, name: Str) {
   claim @keeps_files(old self)
   claim @inodes.has_same_nodes(old @inodes)
   claim @inodes.has_same_names_but(old @inodes, directory.index, name)
-  claim if (old @checker).phase() is :idle { identical(@checker, old @checker) }
+  claim if (old @checker).is_at_rest() { identical(@checker, old @checker) }
   claim if (old @inodes).named(directory.index, name) is some(node) {
     every subject: Subject {
       @count(subject) == (old self).count(subject) - weight((old @inodes).name_of(node), subject)
@@ -635,12 +664,37 @@ fn Volume.remove_entry(edit self, directory: Node, name: Str) {
   }
 
   Removal { gap, removed, last, moved } = @inodes.remove_entry(directory.index, name)
+  prove every subject: Subject {
+    counting.count(@inodes, everywhere(), subject)
+      == counting.count(old @inodes, everywhere(), subject) - weight(removed, subject)
+  }
+
   @checker.apply(@inodes, edit @tables, :removed(gap, removed))
+  prove @checker.will_sweep_all(@inodes)
 
   // The last entry has moved into the gap, which may have taken it across the scan position.
   if gap != last {
     @checker.apply(@inodes, edit @tables, :removed(last, moved))
     @checker.apply(@inodes, edit @tables, :added(gap, moved))
+  }
+
+  spec (now, shadow) = (@checker.scan, @checker.spare)
+  spec region = (old @checker.scan).covered()
+  prove identical(now.covered(), region)
+  prove if @checker.is_scanning {
+    now.dead_names == counting.count(@inodes, region, :dead_names)
+  }
+
+  prove every inode: Size {
+    if @checker.is_scanning {
+      now.leftovers.links_counted(shadow, inode) == counting.count(@inodes, region, :inode(inode))
+    }
+  }
+
+  prove every block: Size {
+    if @checker.is_scanning {
+      now.leftovers.owners_counted(shadow, block) == counting.count(@inodes, region, :block(block))
+    }
   }
 }
 

@@ -52,6 +52,7 @@ pub type Salvage {
   visit: Visit? = none,
   pub readonly search: Search = Search(),
 }
+  claim @next_inode <= @end_inode
 
 // The most reads that the rest of it can take, if the free map has this many words.
 pub spec fn Salvage.reads_left(self, volume: Inodes, words: Int) -> Int {
@@ -156,6 +157,8 @@ fn Salvage.go_on(edit self, volume: Inodes, store: Blocks, live: Tables) -> Job?
 }
 
 fn Salvage.enter(edit self, volume: Inodes, live: Tables) -> Job? {
+  proved require @next_inode < @end_inode
+
   inode = @next_inode
   @next_inode += 1
   length = min(volume.length(inode), @limits.get(inode))

@@ -52,7 +52,7 @@ fn Volume.step_salvage(edit self, budget: Budget) -> Progress {
 
 // Returns how many runs it shifted.
 fn Volume.do_job(edit self, job: Job, edit found: List<Finding>) -> Int {
-  proved require @checker.phase() is :idle and job.is_called_for(@inodes, @blocks, @tables)
+  proved require @checker.is_at_rest() and job.is_called_for(@inodes, @blocks, @tables)
 
   claim @is_salvaged_from(old self)
   claim found.size <= old found.size + 2
@@ -72,14 +72,14 @@ fn Volume.do_job(edit self, job: Job, edit found: List<Finding>) -> Int {
 }
 
 fn Volume.remove_dead_name(edit self, directory: Node, name: Str, edit found: List<Finding>) {
-  proved require @checker.phase() is :idle and @inodes.has_dead_name(directory.index, name)
+  proved require @checker.is_at_rest() and @inodes.has_dead_name(directory.index, name)
 
   @remove_entry(directory, name)
   found.push(:name_removed(directory, name))
 }
 
 fn Volume.adopt(edit self, file: Node, edit found: List<Finding>) fails Refusal {
-  proved require @checker.phase() is :idle
+  proved require @checker.is_at_rest()
 
   claim @keeps_files(old self) and @inodes.has_same_nodes(old @inodes)
   claim @inodes.keeps_live_names(old @inodes) and identical(@checker, old @checker)
@@ -113,7 +113,7 @@ fn Volume.put_back(edit self, owner: Owner, block: Size) {
 // Moves an owner to a free block, with the bytes that it wrote. The check is over by now, so it
 // needn't hear of this. Returns how many runs it shifted.
 fn Volume.move_block(edit self, owner: Owner, from: Size, to: Run) -> Int {
-  proved require @checker.phase() is :idle and @inodes.block_of(owner) == from
+  proved require @checker.is_at_rest() and @inodes.block_of(owner) == from
   proved require @tables.free_map.extra(from) > 0 and @tables.free_map.is_free(to.first)
 
   claim @is_salvaged_from(old self)

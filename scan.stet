@@ -12,6 +12,7 @@ part proofs/scan
 
 import hint
 import ./counting { Region, Subject, count, everywhere }
+import ./free_map { FreeMap }
 import ./inodes { Inodes, Place, Record }
 import ./leftovers { Leftovers }
 import ./limits { Limits, no_limit }
@@ -38,7 +39,8 @@ pub spec fn Scan.covered(self) -> Region {
 
 // Each covered record has been counted exactly once, and nothing else has.
 pub spec fn Scan.is_exact(self, volume: Inodes, shadow: Tables) -> Bool {
-  shadow.match_records(volume, @covered()) and @dead_names == count(volume, @covered(), :dead_names)
+  @leftovers.leave_exact(shadow, volume, @covered())
+    and @dead_names == count(volume, @covered(), :dead_names)
 }
 
 // The most reads that the rest of the scan can take.
@@ -66,9 +68,9 @@ pub fn Scan.new(shadow: Tables) -> Scan {
 }
 
 pub fn Scan.start(edit self, volume: Inodes, edit shadow: Tables) {
-  proved require @is_complete() and shadow.are_empty()
+  proved require @is_complete() and @leftovers.leave_empty(shadow)
 
-  claim @is_exact(volume, shadow)
+  claim @is_exact(volume, shadow) and @leftovers.are_among(shadow, old @leftovers, old shadow)
   claim @reads_left(volume)
       <= volume.all.size + volume.all.sum(inode => inodes.slots_in(inode)) by {
     reads_each_once(self, volume, volume.all.size)
@@ -115,7 +117,8 @@ pub fn Scan.advance(edit self, volume: Inodes, edit shadow: Tables, budget: Size
   claim @reads_left(volume) <= (old self).reads_left(volume) - result
   claim Scan.read_next.calls.size == result
   claim Inodes.record.calls.size <= result and Inodes.slot_count.calls.size <= result
-  claim Tables.add.calls.size <= result
+  claim Tables.add.calls.size <= result and FreeMap.clear_word.calls.size <= result
+  claim @leftovers.are_among(shadow, old @leftovers, old shadow)
   claim result >= 1 or identical(self, old self)
   claim if (old self).is_exact(volume, old shadow) { @is_exact(volume, shadow) }
 
@@ -145,9 +148,11 @@ fn Scan.read_next(edit self, volume: Inodes, edit shadow: Tables) {
   }
 
   claim every inode in 0..shadow.links.size {
-    shadow.links[inode] == (old shadow).links[inode] + Int(crossed == :name(inode))
+    @leftovers.links_counted(shadow, inode)
+      == (old @leftovers).links_counted(old shadow, inode) + Int(crossed == :name(inode))
   }
 
+  claim @leftovers.are_among(shadow, old @leftovers, old shadow)
   claim if (old self).is_exact(volume, old shadow) { @is_exact(volume, shadow) }
   claim @reads_left(volume) < (old self).reads_left(volume)
 
@@ -175,6 +180,7 @@ fn Scan.read_next(edit self, volume: Inodes, edit shadow: Tables) {
 // Call this before an inode gains a slot.
 pub fn Scan.before_growth(edit self, volume: Inodes, inode: Size) {
   claim @dead_names == old @dead_names and @position == old @position
+  claim identical(@leftovers, old @leftovers)
   claim @first_new_slots.all().size == (old @first_new_slots).all().size
     and every index, slot in @first_new_slots.all() { slot <= (old @first_new_slots).all()[index] }
   claim inode >= @position.inode
@@ -190,6 +196,10 @@ pub fn Scan.before_growth(edit self, volume: Inodes, inode: Size) {
 
 // While there may be leftovers, this has to hear of every change first, even with no scan running.
 pub fn Scan.sweep_for(edit self, edit shadow: Tables, change: Change) {
+  claim identical(self, Scan { ..old self, leftovers: @leftovers })
+  claim @leftovers.are_swept_from(shadow, old @leftovers, old shadow)
+  claim not @leftovers.are_hit_by(change)
+
   // Inlining this rare case slows down every call.
   hint.no_inline()
   match change {
@@ -202,6 +212,7 @@ pub fn Scan.sweep_for(edit self, edit shadow: Tables, change: Change) {
 // The hook, which has to hear of every change to the primary records.
 pub fn Scan.pass_on(edit self, edit shadow: Tables, change: Change) {
   claim @position == old @position and identical(@first_new_slots, old @first_new_slots)
+  claim identical(@leftovers, old @leftovers)
   claim shadow.follow(old shadow, change, @covered())
   claim @dead_names == match change {
     :freed(inode) => old @dead_names + (old shadow).link_count(inode)

@@ -43,12 +43,6 @@ pub spec fn Tables.skip_vacant(self, volume: Inodes) -> Bool {
   }
 }
 
-pub spec fn Tables.are_empty(self) -> Bool {
-  @free_map.is_consistent()
-    and (every inode: Size { @link_count(inode) == 0 })
-    and (every block: Size { @free_map.owners(block) == 0 })
-}
-
 // The tables have taken in a change once if it's in a region, and otherwise not at all.
 pub spec fn Tables.follow(self, before: Tables, change: Change, region: Region) -> Bool {
   (every inode: Size {

@@ -347,3 +347,29 @@ pub proof fn vacant_has_no_names(volume: Inodes, region: Region, inode: Size) {
     nothing_counts(Census { volume, region, subject: :inode(inode) })
   }
 }
+
+pub proof fn region_has_no_more(volume: Inodes, region: Region, subject: Subject) {
+  claim count(volume, region, subject) <= count(volume, everywhere(), subject)
+
+  whole = Census { volume, region: everywhere(), subject }
+  inodes_have_no_more(Census { volume, region, subject }, whole, volume.all.size)
+}
+
+proof fn inodes_have_no_more(portion: Census, whole: Census, end: Size) {
+  require identical(whole, Census { ..portion, region: everywhere() })
+
+  claim portion.in_inodes(end) <= whole.in_inodes(end)
+
+  if end > 0 {
+    inodes_have_no_more(portion, whole, end - 1)
+    slots_have_no_more(portion, whole, end - 1, portion.volume.slots(end - 1))
+  }
+}
+
+proof fn slots_have_no_more(portion: Census, whole: Census, inode: Size, end: Int) {
+  require identical(whole, Census { ..portion, region: everywhere() })
+
+  claim portion.in_slots(inode, end) <= whole.in_slots(inode, end)
+
+  if end > 0 { slots_have_no_more(portion, whole, inode, end - 1) }
+}

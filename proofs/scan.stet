@@ -42,6 +42,7 @@ proof fn reads_each_once(scan: Scan, volume: Inodes, end: Size) {
 
 pub proof fn ends_right(scan: Scan, volume: Inodes, shadow: Tables) {
   require scan.is_complete() and scan.is_exact(volume, shadow)
+  require scan.leftovers.will_be_swept(shadow, volume)
 
   claim shadow.match_records(volume, everywhere()) and shadow.skip_vacant(volume)
   claim scan.dead_names == count(volume, everywhere(), :dead_names)
@@ -57,4 +58,21 @@ pub proof fn ends_right(scan: Scan, volume: Inodes, shadow: Tables) {
   } by {
     counting.vacant_has_no_names(volume, everywhere(), inode)
   }
+}
+
+// Leftovers aside, it has taken in a change once if that's covered, and otherwise not at all.
+pub spec fn Scan.follows(self, shadow: Tables, before: Scan, was: Tables, change: Change) -> Bool {
+  (now, then, region) = (@leftovers, before.leftovers, before.covered())
+  (every inode: Size {
+    now.links_counted(shadow, inode)
+      == change.applied_to(then.links_counted(was, inode), region, :inode(inode))
+  })
+    and (every block: Size {
+      now.owners_counted(shadow, block)
+        == change.applied_to(then.owners_counted(was, block), region, :block(block))
+    })
+    and @dead_names == match change {
+      :freed(inode) => before.dead_names + then.links_counted(was, inode)
+      else => change.applied_to(before.dead_names, region, :dead_names)
+    }
 }

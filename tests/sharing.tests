@@ -2,7 +2,6 @@
 
 import cores
 import ../repair { Geometry, Node, Volume, root }
-import ./recount
 
 locked port Store = Volume {
   append,
