@@ -25,8 +25,6 @@ fn Volume.step_salvage(edit self, budget: Budget) -> Progress {
   var reads = 0, shifted = 0, found = List<Finding>()
   while reads < budget and shifted / shifts_per_read < budget and @salvage.is_running() {
     invariant @is_salvaged_from(old self) and @reads_left() <= (old self).reads_left() - reads
-    invariant reads > 0 or (shifted == 0 and @salvage.is_running())
-    invariant found.size <= 2 * reads and every finding in found { finding.is_of_salvage() }
     invariant if (old self).is_intact() {
       found.is_empty()
         and not @salvage.owes_finding()

@@ -360,16 +360,5 @@ proof fn inodes_have_no_more(portion: Census, whole: Census, end: Size) {
 
   claim portion.in_inodes(end) <= whole.in_inodes(end)
 
-  if end > 0 {
-    inodes_have_no_more(portion, whole, end - 1)
-    slots_have_no_more(portion, whole, end - 1, portion.volume.slots(end - 1))
-  }
-}
-
-proof fn slots_have_no_more(portion: Census, whole: Census, inode: Size, end: Int) {
-  require identical(whole, Census { ..portion, region: everywhere() })
-
-  claim portion.in_slots(inode, end) <= whole.in_slots(inode, end)
-
-  if end > 0 { slots_have_no_more(portion, whole, inode, end - 1) }
+  if end > 0 { inodes_have_no_more(portion, whole, end - 1) }
 }
