@@ -29,6 +29,7 @@ This prints `inode 1: link count was 3, now 1`. demo/main.stet is a longer examp
 | Simulate a fault | `damage` |
 | Check and repair | `start_check`, `step`, `is_checking`, `phase` |
 | Check, repair and undo the harm | `start_salvage`, and then the same |
+| Stop a check or a salvage | `cancel` |
 | Deal with one orphan | `link` to keep it, or `discard` |
 
 A refused call fails with a `Refusal` and changes nothing. To share a volume between cores, put it behind a lock, as in `locked port Store = Volume { append, start_check, step }`. A step then holds the lock just as any other call does (tests/sharing.tests).
@@ -84,8 +85,22 @@ Examining, moving or restoring one block is one read. Whatever calls come in bet
 - one for each name, and one for each block of each file;
 - one for each word of the free map, which it goes through at most once in search of free blocks.
 
+## Canceling
+`cancel()` is never refused, and never changes a name, a byte, a link count, the free space or whether a file reads. Canceling twice is the same as canceling once.
+
+| In the phase | What it does |
+|-|-|
+| `:idle` | Nothing. |
+| `:scanning` | The check or salvage ends at once. It has corrected nothing, and reports nothing. |
+| `:reporting` | The corrections are already in, so **the report goes on, and you have to step it to its end**. A salvage's last phase is called off, and `:idle` follows the report. |
+| `:salvaging` | The salvage ends at once, with no more findings. What it has done stays done, and the rest is left as it is, even in a file that it was partway through. |
+
+Once the phase is `:idle`, a new check or salvage can start straight away. It starts from the beginning, and takes no extra reads.
+
+A canceled scan leaves its counts in the shadow tables, since emptying those would hold up the tills. They're only marked as leftovers, and each is swept away when a record that bears on it is next scanned or changed (leftovers.stet).
+
 ## Speed
-`stet build bench/main.stet -o tmp/bench && tmp/bench 10000000` checks ten million receipts. On a four-core test machine that took 42 million reads, in about 0.6 s. A step of 256 reads typically took 2 to 4 µs, 99.9% took under 50 µs, and the longest took about 2 ms. The checker's tables are allocated with the volume: 32 bytes for each inode and 24 for every 64 blocks. None of them grows. A record that the report saves takes a few dozen bytes more until its turn, and a word with a shared block takes 512.
+`stet build bench/main.stet -o tmp/bench && tmp/bench 10000000` checks ten million receipts. On a four-core test machine that took 42 million reads, in about 0.6 s. A step of 256 reads typically took 2 to 4 µs, 99.9% took under 50 µs, and the longest took about 2 ms. The checker's tables are allocated with the volume: 56 bytes for each inode and 32 for every 64 blocks. None of them grows. A record that the report saves takes a few dozen bytes more until its turn, and a word with a shared block takes 512.
 
 ### What a salvage costs
 test/salvage.stet salvages a million receipts in one directory and a ledger of 100 MB, in blocks of 512 bytes, with 2,000 overwritten blocks, 1,000 dead names and 1,000 orphans. It files a receipt and adds to the ledger after each step. The last phase took 4.3 million reads, of a limit of 5.3 million, in about 0.1 s. A step of 256 reads typically took 4 µs, 99.9% took about 50 µs or less, and the longest took under 0.2 ms.
@@ -96,18 +111,23 @@ Two things can make a step longer than its reads suggest:
 
 Each run takes 8 bytes more so that a salvage can find a block by its position. With the salvage's table, that makes the benchmark's ten million receipts take 3.9 GB where they took 3.5.
 
+### What canceling costs
+test/cancel.stet cancels each phase, starts again where it can, and takes a step. On ten million receipts (give it that number), the three together took at most 2 µs.
+
+From a canceled scan until the next swap, each change and each scanned record also looks for a leftover. In the benchmark on ten million receipts, calls then took about 30% longer than with no check, and that next check took 0.9 s where a busy one takes 0.5. Its steps of 256 reads typically took 5 µs. The benchmark's memory grew by 0.2 GB, as the rest of the tables came into use.
+
 ### What verified reads cost
 - **Memory.** Each block takes 16 bytes more, which is 3% with blocks of 512 bytes. Each owner that's written over also takes a copy of the block and about 100 bytes, until it lets go of the block or is salvaged. A healthy volume has no copies.
 - **Appends and truncations** take time for the blocks that they touch. Appending 8 bytes and truncating them off again takes about 17 ns, whether the file has 356 bytes or 100 MB (test/large_file.stet). Keeping track of writers makes the benchmark's calls, on blocks of 8 bytes, about 5 to 20% slower.
 - **While a volume has any copies,** reading, writing or freeing a block takes a lookup in a hash table. With 200,000 copies, that added about 3 ms to a call on 100 MB, and the append that last grew the table took 2 ms. With none, a read costs no more than `read_unverified`.
 
 ## What's proved
-These hold for any order of calls, faults and steps. They're claims on `Volume` and its calls in repair.stet, so a call that's added later has to keep them too. They compare the tables with a plain count of the records (counting.stet), and the findings with what that count says is wrong (truth.stet).
-- **Each change is counted exactly once.** Between any two calls during a scan, the shadow link counts, free map and free total equal a count of the covered records, and so does the number of dead names. The shadow tables are empty when a check starts.
+These hold for any order of calls, faults, steps and cancels. They're claims on `Volume` and its calls in repair.stet, so a call that's added later has to keep them too. They compare the tables with a plain count of the records (counting.stet), and the findings with what that count says is wrong (truth.stet).
+- **Each change is counted exactly once.** Between any two calls during a scan, the shadow link counts, free map and free total equal a count of the covered records, and so does the number of dead names. The shadow tables are empty when a check starts. Both of those set aside a canceled scan's leftovers, and none of those is left at the swap.
 - **A healthy volume never draws a complaint.** A new volume is healthy, every call but `damage` keeps it so, and no step of a check on one has a finding. Healthy means that the tables are right, that there's no orphan, dead name or shared block, that each directory has one name, and that no earlier damage is still being reported.
-- **Corrections go in only once everything is covered.** A scan can only end in the swap, and no other step of a check changes a live table.
+- **Corrections go in only once everything is covered.** A scan that isn't canceled can only end in the swap, and no other step of a check changes a live table.
 - **The tables that go in are right,** however wrong the old ones were, and stay right until the next `damage`.
-- **The report is true and complete.** Each of a check's findings, with its numbers, is true of the volume just before the swap. A check can't end until a step has reported every record that was then wrong, every orphan and shared block, and any dead names. It reports each of them exactly once.
+- **The report is true and complete.** Each of a check's findings, with its numbers, is true of the volume just before the swap. From then on, even if it's canceled, a check can't end until a step has reported every record that was then wrong, every orphan and shared block, and any dead names. It reports each of them exactly once.
 - **A check ends within the reads given above, and so does a salvage's last phase.** Each of their steps makes at least one, and no call or fault raises the limit on those that are left.
 - **A step keeps to its budget.** It reports no more reads than its budget. For each of those, a check moves the scan or compares a record at most once, and fetches and counts at most one name or run. A salvage takes its walk and its search for space further at most once, and moves or restores at most one block. Either returns at most 192 findings for each. It never loops forever.
 - **While the tables are right, `discard` never frees a file that has a name.**
@@ -115,6 +135,8 @@ These hold for any order of calls, faults and steps. They're claims on `Volume` 
 - **A check never changes a name or a byte,** and a refused call changes nothing. Only the steps of a salvage's last phase do, and a plain check never gets to that phase.
 - **A salvage never frees a file, changes a name that leads to something, or changes what was written to a file.** While the tables are right, as they are from its swap until the next fault, a file that reads before a step reads after it.
 - **On a healthy volume where nothing was overwritten, a salvage changes and reports nothing.** A new volume is like that, and every call but `damage` keeps it so.
+- **`cancel` changes no name, byte, link count or free space, nor whether a file reads.** It leaves the phase `:idle`, or else leaves a report just as it was, and no last phase follows. With nothing running, or straight after another cancel, it changes nothing at all.
+- **`cancel` does a fixed amount of work,** whatever the volume's size, and neither allocates nor frees memory. That's by Stet's count of a call's steps. Its time is only measured.
 
 ### Where the proofs stop
 - They're about calls that return. That no call panics isn't proved: see the checks at run time below.
@@ -122,7 +144,8 @@ These hold for any order of calls, faults and steps. They're claims on `Volume` 
 - They take the directories and the files' block lists as the truth, and faults to be those that `damage` makes.
 
 ## What's only tested
-- **A salvage does its whole job.** If it leaves nothing and no fault comes after its swap, then every file reads, no copy remains and the next check has no findings. Its findings say just what it did, once each, it leaves only what it can't do, and only shared blocks move. Each step is held to that among random calls and faults, and for every placing of two calls in two small salvages (tests/salvaging.tests).
+- **A salvage does its whole job.** If it isn't canceled and leaves nothing, and no fault comes after its swap, then every file reads, no copy remains and the next check has no findings. Its findings say just what it did, once each, it leaves only what it can't do, and only shared blocks move. Each step is held to that among random calls and faults, and for every placing of two calls in two small salvages (tests/salvaging.tests).
+- **A check or a salvage goes the same way whatever was canceled before it,** with the same reads and findings at each step. It's compared with a twin that has no past, among random calls and faults. That starting again is quick is only timed.
 - **The volume's calls do what was asked:** which of them are accepted, and where names end up. They're compared with a plain model.
 - **A file's bytes go wrong only if another owner writes to one of its blocks,** so any other file always reads. That's compared with a ledger of all writes, on badly damaged volumes. The same test sees that no copy outlives its owner.
 - **After the swap, an append is accepted whenever it fits,** and moves a file off a shared block only if it would write there.
