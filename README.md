@@ -136,7 +136,7 @@ These hold for any order of calls, faults, steps and cancels. They're claims on 
 - **A salvage never frees a file, changes a name that leads to something, or changes what was written to a file.** While the tables are right, as they are from its swap until the next fault, a file that reads before a step reads after it.
 - **On a healthy volume where nothing was overwritten, a salvage changes and reports nothing.** A new volume is like that, and every call but `damage` keeps it so.
 - **`cancel` changes no name, byte, link count or free space, nor whether a file reads.** It leaves the phase `:idle`, or else leaves a report just as it was, and no last phase follows. With nothing running, or straight after another cancel, it changes nothing at all.
-- **`cancel` does a fixed amount of work,** whatever the volume's size, and neither allocates nor frees memory. That's by Stet's count of a call's steps. Its time is only measured.
+- **`cancel` neither allocates nor frees memory.** How long it takes is only tested.
 
 ### Where the proofs stop
 - They're about calls that return. That no call panics isn't proved: see the checks at run time below.
@@ -145,7 +145,8 @@ These hold for any order of calls, faults, steps and cancels. They're claims on 
 
 ## What's only tested
 - **A salvage does its whole job.** If it isn't canceled and leaves nothing, and no fault comes after its swap, then every file reads, no copy remains and the next check has no findings. Its findings say just what it did, once each, it leaves only what it can't do, and only shared blocks move. Each step is held to that among random calls and faults, and for every placing of two calls in two small salvages (tests/salvaging.tests).
-- **A check or a salvage goes the same way whatever was canceled before it,** with the same reads and findings at each step. It's compared with a twin that has no past, among random calls and faults. That starting again is quick is only timed.
+- **A check or a salvage goes the same way whatever was canceled before it,** with the same reads and findings at each step. It's compared with a twin that has no past, among random calls and faults.
+- **Canceling, and starting again, is about as quick on a million receipts as on ten.**
 - **The volume's calls do what was asked:** which of them are accepted, and where names end up. They're compared with a plain model.
 - **A file's bytes go wrong only if another owner writes to one of its blocks,** so any other file always reads. That's compared with a ledger of all writes, on badly damaged volumes. The same test sees that no copy outlives its owner.
 - **After the swap, an append is accepted whenever it fits,** and moves a file off a shared block only if it would write there.

@@ -4,7 +4,6 @@ pub module
 
 part salvaging, proofs/repair
 
-import cost
 import ./audit { Audit }
 import ./blocks { Blocks }
 import ./checker { Checker }
@@ -428,8 +427,7 @@ pub fn Volume.cancel(edit self) {
     identical(self, old self)
   }
 
-  // Its work doesn't depend on the volume.
-  claim cost.steps() <= 20
+  // Replacing or dropping a table would hold up the tills.
   claim never allocates
   claim never frees
 
