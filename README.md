@@ -122,25 +122,44 @@ From a canceled scan until the next swap, each change and each scanned record al
 - **While a volume has any copies,** reading, writing or freeing a block takes a lookup in a hash table. With 200,000 copies, that added about 3 ms to a call on 100 MB, and the append that last grew the table took 2 ms. With none, a read costs no more than `read_unverified`.
 
 ## What's proved
-These hold for any order of calls, faults, steps and cancels. They're claims on `Volume` and its calls in repair.stet, so a call that's added later has to keep them too. They compare the tables with a plain count of the records (counting.stet), and the findings with what that count says is wrong (truth.stet).
-- **Each change is counted exactly once.** Between any two calls during a scan, the shadow link counts, free map and free total equal a count of the covered records, and so does the number of dead names. The shadow tables are empty when a check starts. Both of those set aside a canceled scan's leftovers, and none of those is left at the swap.
-- **A healthy volume never draws a complaint.** A new volume is healthy, every call but `damage` keeps it so, and no step of a check on one has a finding. Healthy means that the tables are right, that there's no orphan, dead name or shared block, that each directory has one name, and that no earlier damage is still being reported.
+These hold for any order of calls, faults, steps and cancels. They're claims on `Volume` and its calls in repair.stet. They compare the tables with a plain count of the names and runs (counting.stet), and the findings with what that count says is wrong (truth.stet).
+
+A volume is *healthy* if its tables are right, it has no orphan, dead name or shared block, each directory has one name, and no earlier damage is still being reported. A new volume is healthy, and every call but `damage` keeps it so.
+
+### Checks
+- **A healthy volume never draws a complaint.** No step of a check on one has a finding.
+- **Each change is counted exactly once.** Between any two calls during a scan, the shadow tables and the number of dead names equal a count of the records that the scan has covered. A canceled scan's leftovers aren't counted, and none is left at the swap.
 - **Corrections go in only once everything is covered.** A scan that isn't canceled can only end in the swap, and no other step of a check changes a live table.
 - **The tables that go in are right,** however wrong the old ones were, and stay right until the next `damage`.
-- **The report is true and complete.** Each of a check's findings, with its numbers, is true of the volume just before the swap. From then on, even if it's canceled, a check can't end until a step has reported every record that was then wrong, every orphan and shared block, and any dead names. It reports each of them exactly once.
-- **A check ends within the reads given above, and so does a salvage's last phase.** Each of their steps makes at least one, and no call or fault raises the limit on those that are left.
-- **A step keeps to its budget.** It reports no more reads than its budget. For each of those, a check moves the scan or compares a record at most once, and fetches and counts at most one name or run. A salvage takes its walk and its search for space further at most once, and moves or restores at most one block. Either returns at most 192 findings for each. It never loops forever.
-- **While the tables are right, `discard` never frees a file that has a name.**
-- **A read that succeeds gives exactly what was written to the file, and a file's read is refused only if its bytes are wrong,** so that `read_unverified` gives something else. What was written starts empty, and changes only by that file's own appends and truncations.
-- **A check never changes a name or a byte,** and a refused call changes nothing. Only the steps of a salvage's last phase do, and a plain check never gets to that phase.
-- **A salvage never frees a file, changes a name that leads to something, or changes what was written to a file.** While the tables are right, as they are from its swap until the next fault, a file that reads before a step reads after it.
-- **On a healthy volume where nothing was overwritten, a salvage changes and reports nothing.** A new volume is like that, and every call but `damage` keeps it so.
-- **`cancel` changes no name, byte, link count or free space, nor whether a file reads.** It leaves the phase `:idle`, or else leaves a report just as it was, and no last phase follows. With nothing running, or straight after another cancel, it changes nothing at all.
-- **`cancel` neither allocates nor frees memory.** How long it takes is only tested.
+- **A check's report is true and complete.** Each finding, with its numbers, is true of the volume just before the swap. Every record that was then wrong, every orphan, every shared block and the number of any dead names is reported exactly once, even if the check is canceled after the swap.
+- **A check never changes a name or a byte.** A salvage does so only in its last phase, which a plain check never gets to.
+
+### Salvages
+- **A salvage never frees a file, changes a name that leads to something, or changes what was written to a file.**
+- **It never makes a readable file unreadable,** unless a fault comes after its swap.
+- **On a healthy volume where nothing was overwritten, it changes and reports nothing.** Only `damage` can lead to an overwrite.
+
+So what's proved is that a salvage loses nothing. That it undoes the harm, and that its last phase's findings are true, is only tested.
+
+### Steps
+- **A check ends within the reads given above, and so does a salvage's last phase.** Each step makes at least one read, and no call or fault raises the limit.
+- **A step makes no more reads than its budget, and never loops forever.** One read of a check counts or compares at most one record. One read of a salvage's last phase moves or restores at most one block, and takes the search for space at most one word further. A step returns at most 192 findings for each read.
+
+### Canceling
+- **`cancel` changes no name, byte, link count or free space, nor whether a file reads.**
+- **It ends a scan or a last phase at once, and leaves a report just as it was,** with no last phase to follow. With nothing running, or straight after another cancel, it changes nothing at all.
+- **It neither allocates nor frees memory.** How long it takes is only tested.
+
+### Other calls
+- **A read that succeeds gives exactly what was written to the file.** What was written starts empty, and for as long as the file exists, only its own appends and truncations change that.
+- **A read of a file that exists is refused only if its bytes are wrong,** that is, if `read_unverified` gives something other than what was written.
+- **A refused call changes nothing.**
+- **While the tables are right, `discard` refuses a file that has a name.**
 
 ### Where the proofs stop
 - They're about calls that return. That no call panics isn't proved: see the checks at run time below.
-- A step's work is counted in calls of the functions that fetch, count and compare records, or search for and put back blocks. A loop that went around those wouldn't be counted. How long a read, the swap or the hook takes is only measured, by the benchmark.
+- They count reads, and not time. A step's work is counted in calls of the functions that fetch, count and compare records, or search for and put back blocks, so a loop that went around those wouldn't be counted. How long a read, the swap or the hook takes is only measured, by the benchmark.
+- They're about what the volume holds. That `lookup`, `list`, `link_count` and `free_blocks` show it rightly is only tested.
 - They take the directories and the files' block lists as the truth, and faults to be those that `damage` makes.
 
 ## What's only tested
