@@ -1,5 +1,30 @@
 # Reviews
 
+## 2027-01-08, second review, at 28a6816
+**Two bugs, both of time.** No wrong answer, lost byte or panic was found.
+
+### Bugs
+1. **A salvage takes minutes on one large file, where the same harm to small files takes a second or two.**
+   - Input: a volume with blocks of 512 bytes, and 8,812,500 of them. Create a ledger, and then a million empty receipts. Append 4 GB to the ledger, in one stretch. Fill the remaining million blocks with another file, and remove that. Flip blocks 0 to 999,999, as if that part of the free map were lost. Append "KES 500 from 0700000000 to till 123456" to each receipt, which overwrites an eighth of the ledger. Salvage in steps of 256, with no calls between them.
+   - Right: a few seconds. If the receipts are created before the ledger, the same blocks are shared, and the last phase makes the same 12 million reads in 1.4 s.
+   - Seen: the last phase took 101 s, in 1,042,694 steps where the other order takes 46,681. The ledger doesn't read until its harmed blocks are done. With half of each size it took 18 s, and with a quarter 5 s. With the benchmark's blocks of 8 bytes, a ledger of 100 MB and 100,000 receipts (500,000 flips, or 4% of the ledger) took 118 s, against 2.4 s. Every file read rightly afterward.
+   - This is wider than item 7 of the first review. The file needn't be scattered, or harmed all over.
+2. **A salvage's step of one read can pause for a time that grows with the harm.**
+   - Input: a volume of n blocks of 512 bytes. Create n receipts, and append "KES 500" to each. Flip every block, and set the free total to n. Create b, append n whole blocks to it, and remove it. Salvage, and time each `step(1)` of the last phase.
+   - Right: every step is short. No block moves and no orphan is linked, and README.md gives those as the only two exceptions to "A step's read hides no work that grows with the volume".
+   - Seen: the longest step took 0.03 ms with n = 10,000, 2.5 ms with 100,000, 7 ms with a million and 24 ms with four million, where the average is under 1 µs. It isn't noise: with four million it was step 11,036,030 in each of three runs, with a second, shorter pause at step 14,554,022. Steps of 256 show it too. A million receipts on blocks of 8 bytes didn't.
+
+### What else was tried
+All of it was from a separate project that added the package with `stet add`.
+- A checker and one or three tills on real cores behind a lock, on up to ten million receipts.
+- 20,000 salvages of one long-lived volume, among flips, edits and cancels. After each, every file read what was written and the free total was right. Memory and time didn't creep up.
+- The time of `create_file`, `link`, `rename`, `remove`, `append` and `truncate` in each phase, beside a directory of two million names and a file of two million runs. None was slower than beside 50,000.
+- `stet release` on a clone, which passed.
+
+### For the owner to decide
+1. **Behind a lock, a till waits for many steps, and not for one.** With a checker that calls `step(256)` in a plain loop, a step took about 3 µs. One till's append typically waited about 100 µs, and one in a hundred waited 3 ms. With a pause of 5 µs between steps, 99% waited 16 µs or less. Should README.md tell the checker to pause?
+2. **A report can say that a surviving receipt no longer exists.** Start as TICKET.md's cases do, make b an orphan, start a salvage and remove lost. It prints `inode 3: not salvaged: the file or directory no longer exists`, while b still reads. That's the text that the salvage's ticket asked for, but an operator could write the receipt off. Should it say that it's the directory that has gone?
+
 ## 2027-01-08, at 29d21e3
 **No bug found.**
 
