@@ -46,10 +46,11 @@ pub fn Blocks.read(self, file: File) -> List<u8> {
 
   var contents = List<u8>()
   contents.reserve(file.size)
-  for slot, Extent { run, .. } in file.extents {
+  for slot in 0..file.extents.size() {
     invariant contents.size == min(file.size, @block_size * file.blocks_before(slot))
     invariant @hold(file, contents, file.block_count())
 
+    run = file.extents.at(slot).run
     whole = @bytes[@block_size * run.first..@block_size * run.end()]
     contents.extend(whole.first_items(file.size - contents.size))
   }
@@ -67,13 +68,14 @@ pub fn Blocks.is_overwritten(self, inode: Size, file: File) -> Bool {
 
   if @originals.is_empty() { return false }
 
-  for slot, extent in file.extents {
+  for slot in 0..file.extents.size() {
     invariant every bytes: List<u8> {
       if bytes.size == file.size and @were_given(inode, file, bytes, 0) {
         @hold(file, bytes, file.blocks_before(slot))
       }
     }
 
+    extent = file.extents.at(slot)
     for position in extent.start..extent.end() {
       invariant every bytes: List<u8> {
         if bytes.size == file.size and @were_given(inode, file, bytes, 0) {
@@ -140,13 +142,14 @@ pub fn Blocks.write_end(edit self, volume: Inodes, inode: Size, bytes: [u8]) {
 
   :file(file) = volume.all[inode] else panic("callers look the file up")
   var left = bytes.size, end = file.size - (@needed_for(file.size) - 1) * @block_size
-  for slot, extent in reverse file.extents {
+  for slot in reverse 0..file.extents.size() {
     invariant if @fit(file) and left > 0 {
       start + left == @block_size * (file.blocks_before(slot) - 1) + end
     }
 
     invariant if @fit(file) { @were_given(inode, file, bytes[left..], start + left) }
 
+    extent = file.extents.at(slot)
     for position in reverse extent.start..extent.end() {
       invariant @remember_all_but(old self, volume, inode)
         and 0 <= left <= bytes.size

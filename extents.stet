@@ -3,6 +3,7 @@
 part proofs/extents
 
 import ./free_map { Run }
+import ./gap_list { GapList }
 
 // A run of a file's blocks, and the position of its first.
 pub data Extent { start: Size, run: Run }
@@ -12,13 +13,13 @@ pub fn Extent.end(self) -> Int { @start + @run.count }
 pub fn Extent.block_at(self, position: Size) -> Int { @run.first + position - @start }
 
 // `extents` has just enough blocks for `size` bytes, in order. An extent's index there is its slot.
-pub type File { pub readonly size: Size, pub readonly extents: List<Extent> }
-  claim every slot, extent in @extents { extent.start == @blocks_before(slot) }
-  claim every later in 0..@extents.size {
-    every slot in 0..later { @extents[slot].end() <= @extents[later].start }
+pub type File { pub readonly size: Size, pub readonly extents: GapList<Extent> }
+  claim every slot, extent in @extents.all() { extent.start == @blocks_before(slot) }
+  claim every later in 0..@extents.size() {
+    every slot in 0..later { @extents.all()[slot].end() <= @extents.all()[later].start }
   }
 
-pub const empty_file = File { size: 0, extents: [] }
+pub const empty_file = File { size: 0, extents: GapList() }
 
 pub fn File.block_count(self) -> Int {
   if @extents.last() is some(last) { last.end() } else { 0 }
@@ -35,13 +36,13 @@ pub fn File.find_block(self, position: Size) -> Size? {
 
   // Every write to a reused block asks this, and most files have just one run.
   if position >= last.start { return last.block_at(position) }
-  @extents[@find_slot(position)].block_at(position)
+  @extents.at(@find_slot(position)).block_at(position)
 }
 
 fn File.find_slot(self, position: Size) -> Size {
   proved require position < @block_count()
 
-  claim result < @extents.size and @extents[result].has(position)
+  claim result < @extents.size() and @extents.all()[result].has(position)
 
   @extents.partition_point(extent => extent.end() <= position)
 }
@@ -50,8 +51,8 @@ fn File.find_slot(self, position: Size) -> Size {
 pub fn File.push_run(edit self, run: Run) {
   claim @extends(old self, run)
 
-  if edit @extents.last() is some(last) and last.run.joined(run) is some(longer) {
-    last.run = longer
+  if @extents.last() is some(last) and last.run.joined(run) is some(longer) {
+    @extents.set(@extents.size() - 1, Extent { ..last, run: longer })
   } else {
     @extents.push(Extent { start: @block_count(), run })
   }
@@ -84,11 +85,11 @@ pub fn File.replace_block(edit self, position: Size, run: Run) -> Int {
 }
 
 fn File.set_run(edit self, slot: Size, run: Run) {
-  proved require slot < @extents.size and @extents[slot].run.count == 1 and run.count == 1
+  proved require slot < @extents.size() and @extents.all()[slot].run.count == 1 and run.count == 1
 
-  claim @has_replaced(old self, (old @extents)[slot].start, run.first)
+  claim @has_replaced(old self, (old @extents).all()[slot].start, run.first)
 
-  @extents[slot].run = run
+  @extents.set(slot, Extent { ..@extents.at(slot), run })
 }
 
 // Makes a run begin at a position, unless the file ends there.
@@ -100,11 +101,10 @@ fn File.split_at(edit self, position: Size) -> Size {
 
   if position >= @block_count() { return 0 }
   slot = @find_slot(position)
-  if @extents[slot].start == position { return 0 }
-  (before, after) = @extents[slot].split(position)
-  @extents[slot] = before
+  if @extents.at(slot).start == position { return 0 }
+  (before, after) = @extents.at(slot).split(position)
+  @extents.set(slot, before)
   @extents.insert(slot + 1, after)
-  @extents.size - slot - 2
 }
 
 // This keeps a file that moves a block at a time from ending up with a run for each.
@@ -112,10 +112,10 @@ fn File.join_to_previous(edit self, slot: Size) -> Size {
   claim @has_same_blocks(old self)
 
   if slot == 0 { return 0 }
-  run = @extents[slot - 1].run.joined(@extents[slot].run) else return 0
-  @extents[slot - 1].run = run
+  previous = @extents.at(slot - 1)
+  run = previous.run.joined(@extents.at(slot).run) else return 0
+  @extents.set(slot - 1, Extent { ..previous, run })
   @extents.remove(slot)
-  @extents.size - slot
 }
 
 // Returns the blocks before a position, and the rest.

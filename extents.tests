@@ -1,7 +1,8 @@
 import random
 
 fn File.blocks(self) -> List<Int> {
-  @extents.flat_map(extent => List.filled_by(extent.run.count, n => n + extent.run.first))
+  runs = List.filled_by(@extents.size(), slot => @extents.at(slot).run)
+  runs.flat_map(run => List.filled_by(run.count, n => n + run.first))
 }
 
 test "a file's blocks agree with a plain list, however they're added, replaced and taken" (
@@ -36,7 +37,8 @@ test "a run that moves a block at a time is one run again" {
     _ = file.replace_block(position, Run { first: u32(128 + position), count: 1 })
   }
 
-  expect file.extents == [Extent { start: 0, run: Run { first: 128, count: 64 } }]
+  expect file.extents.size() == 1
+  expect file.extents.at(0) == Extent { start: 0, run: Run { first: 128, count: 64 } }
 }
 
 // Returns a run that doesn't follow on from any other that's drawn.

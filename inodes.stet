@@ -109,7 +109,7 @@ spec fn entry_in(inode: Inode, slot: Int) -> Node? {
 pub spec fn slots_in(inode: Inode) -> Int {
   match inode {
     :vacant => 0
-    :file(file) => file.extents.size
+    :file(file) => file.extents.size()
     :directory(directory) => directory.entries.size
   }
 }
@@ -137,7 +137,7 @@ pub spec fn Inodes.record_at(self, inode: Int, slot: Int) -> Record? {
   claim (result is not none) == (0 <= slot < @slots(inode))
 
   if not 0 <= slot < @slots(inode) { return none }
-  if @all[inode] is :file(file) { return :run(file.extents[slot].run) }
+  if @all[inode] is :file(file) { return :run(file.extents.all()[slot].run) }
   node = try entry_in(@all[inode], slot)
   if @generations.get(node.index) == node.generation { :name(node.index) } else { :dead_name }
 }
@@ -253,7 +253,7 @@ pub fn Inodes.slot_count(self, inode: Size) -> Size {
 
   match @all[inode] {
     :vacant => 0
-    :file(file) => file.extents.size
+    :file(file) => file.extents.size()
     :directory(directory) => directory.entries.size
   }
 }
@@ -447,7 +447,7 @@ pub fn Inodes.push_run(edit self, inode: Size, run: Run) -> Place {
 
   :file(file) = edit @all[inode] else panic("callers look the file up")
   file.push_run(run)
-  Place { inode, slot: file.extents.size - 1 }
+  Place { inode, slot: file.extents.size() - 1 }
 }
 
 // Takes at most `limit` blocks off a file's last run, and returns them with where they were.
@@ -467,7 +467,7 @@ pub fn Inodes.pop_run(edit self, inode: Size, limit: Size) -> (Place, Extent) {
   }
 
   :file(file) = edit @all[inode] else panic("callers look the file up")
-  place = Place { inode, slot: file.extents.size - 1 }
+  place = Place { inode, slot: file.extents.size() - 1 }
   (place, file.pop_run(limit))
 }
 

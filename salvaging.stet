@@ -2,9 +2,8 @@
 
 part of repair
 
-// Splitting a run shifts the later ones along its file's list. A step ends early once it has
-// shifted this many for each read of its budget, so that a badly scattered file can't multiply that
-// pause.
+// Now and then, moving a block shifts many of its file's runs along their list. A step ends early
+// once it has shifted this many for each read of its budget, so that those pauses don't add up.
 const shifts_per_read = 256
 
 fn Volume.step_salvage(edit self, budget: Budget) -> Progress {

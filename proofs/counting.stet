@@ -167,7 +167,7 @@ proof fn runs_are_owners(volume: Inodes, inode: Size, subject: Subject, end: Siz
 
   claim Census { volume, region: everywhere(), subject }.in_slots(inode, end)
     == if subject is :block(block) {
-      volume.file_at(inode).extents[..end].count(extent => extent.run.has(block))
+      volume.file_at(inode).extents.all()[..end].count(extent => extent.run.has(block))
     } else {
       0
     }

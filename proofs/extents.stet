@@ -6,26 +6,26 @@ pub spec fn Extent.has(self, position: Int) -> Bool { @start <= position < @star
 
 // How many blocks the extents before a slot have.
 pub spec fn File.blocks_before(self, slot: Int) -> Int {
-  if 0 < slot <= @extents.size { @extents[slot - 1].end() } else { 0 }
+  if 0 < slot <= @extents.all().size { @extents.all()[slot - 1].end() } else { 0 }
 }
 
 pub spec fn File.block_at(self, position: Int) -> Size? {
   opaque
 
   claim (result is not none) == (0 <= position < @block_count())
-  claim every extent in @extents {
+  claim every extent in @extents.all() {
     if extent.has(position) { result == extent.run.first + position - extent.start }
   }
 
   if not 0 <= position < @block_count() { return none }
-  Extent { start, run } = @extents[@slot_of(position, @extents.size)]
+  Extent { start, run } = @extents.all()[@slot_of(position, @extents.all().size)]
   run.first + position - start
 }
 
 // The slot, among those before `end`, whose run has the block at a position.
 spec fn File.slot_of(self, position: Int, end: Int) -> Int {
   claim if 0 <= position < @blocks_before(end) {
-    0 <= result < end and @extents[result].has(position)
+    0 <= result < end and @extents.all()[result].has(position)
   }
 
   if end > 0 and position < @blocks_before(end - 1) { @slot_of(position, end - 1) } else { end - 1 }
@@ -46,11 +46,13 @@ pub spec fn File.extends(self, shorter: File, run: Run) -> Bool {
 }
 
 // How many of its positions have a block.
-pub spec fn File.owners(self, block: Int) -> Int { @extents.count(extent => extent.run.has(block)) }
+pub spec fn File.owners(self, block: Int) -> Int {
+  @extents.all().count(extent => extent.run.has(block))
+}
 
 // No run has both this position and the one before it.
 spec fn File.breaks_at(self, position: Int) -> Bool {
-  every extent in @extents { not extent.start < position < extent.end() }
+  every extent in @extents.all() { not extent.start < position < extent.end() }
 }
 
 // It has the same blocks, however they're grouped into runs.

@@ -70,7 +70,8 @@ pub fn nodes(volume: Volume) -> (List<Node>, List<Node>, List<Node>) {
 
 // Returns a file's blocks in order.
 pub fn blocks_of(volume: Volume, file: Node) -> List<Int> {
-  runs = volume.inodes.file(file).extents.map(extent => extent.run)
+  extents = volume.inodes.file(file).extents
+  runs = List.filled_by(extents.size(), slot => extents.at(slot).run)
   runs.flat_map(run => List.filled_by(run.count, n => n + run.first))
 }
 

@@ -3,7 +3,7 @@
 
 import random { Rng }
 import sim
-import ../repair { Geometry, Node, Volume, root }
+import ../repair { Geometry, Node, Run, Volume, root }
 import ./calls { Call }
 
 // This is enough for a word of the free map in which every block has its own finding.
@@ -130,10 +130,21 @@ test "a salvage's step ends early once it has shifted many of a scattered file's
   volume.remove(root, "filler")
 
   volume.start_salvage(root)
-  while volume.inodes.file(a).extents.size < runs + 100 {
+  var twin = copy volume.inodes.file(a), moves = 0, long_steps = 0
+  while moves < runs {
     expect volume.is_checking()
-    before = volume.inodes.file(a).extents.size
     _ = volume.step(10)
-    expect volume.inodes.file(a).extents.size <= before + 1
+
+    // The same moves on a twin of the file tell what each one shifted.
+    var shifted = 0
+    while volume.inodes.file(a).find_block(2 * moves) != twin.find_block(2 * moves) {
+      expect shifted < 10 * 256
+      shifted += twin.replace_block(2 * moves, Run { first: u32(3 * runs + moves), count: 1 })
+      moves += 1
+    }
+
+    if shifted >= 10 * 256 { long_steps += 1 }
   }
+
+  expect twin == volume.inodes.file(a) and long_steps > 0
 }

@@ -1,6 +1,5 @@
 // The plain version of a check: it stops the world, and counts a name and a block at a time.
 
-import ../extents { Extent }
 import ../repair { Volume }
 import ../tables { Tables }
 
@@ -19,8 +18,9 @@ fn recount_where(volume: Volume, is_wanted: fn(Size, Size) -> Bool) -> Recount {
   for index, inode in volume.inodes.all {
     match inode {
       :vacant => {}
-      :file(file) => for slot, Extent { run, .. } in file.extents {
+      :file(file) => for slot in 0..file.extents.size() {
         if not is_wanted(index, slot) { continue }
+        run = file.extents.at(slot).run
         for n in 0..Int(run.count) { counts.owners[n + run.first] += 1 }
       }
       :directory(directory) => for slot, node in directory.entries.values() {
@@ -74,7 +74,7 @@ pub fn expect_exact_shadow(volume: Volume) {
 pub fn scan_length(volume: Volume) -> Int {
   volume.inodes.all.sum(inode => match inode {
     :vacant => 1
-    :file(file) => 1 + file.extents.size
+    :file(file) => 1 + file.extents.size()
     :directory(directory) => 1 + directory.entries.size
   })
 }
