@@ -331,3 +331,18 @@ test "a salvage's findings have their texts, and all but :left are corrections" 
     ("inode 2: not salvaged: the volume has too few free blocks", false),
   ]
 }
+
+test "an orphan whose directory was removed is said to exist still" {
+  var (volume, lost, _, b) = new_volume()
+  volume.append(b, "KES 900")
+  make_orphan(edit volume, "b")
+  volume.start_salvage(lost)
+  volume.remove(root, "lost")
+  last = finish(edit volume).last_items(1)
+  expect last == [:left(b, :gone)]
+  expect "{last[0]}"
+    == "inode 3: not salvaged: it still exists, but the directory for orphans was removed"
+  expect volume.read(b).utf8() == "KES 900"
+  expect volume.list(lost) fails :gone
+  expect "{repair.Refusal.gone}" == "the file or directory no longer exists"
+}
