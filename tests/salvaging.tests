@@ -98,10 +98,30 @@ fn Observer.step(edit self, edit world: World, budget: Int) {
       :left(file, :name_taken) => _ = world.volume.lookup(@lost, "{file}")
       else => expect finding is :name_removed(_, _) | :adopted(_)
     }
+
+    if finding is :left(file, _) { expect @true_excuses(world.volume, file).has("{finding}") }
   }
 
   if not @is_faulty { recount.recount(world.volume).expect_in(world.volume.tables) }
   if not @is_faulty and not world.volume.is_checking() { @expect_salvaged(world) }
+}
+
+// Returns each line that an operator could rightly be told about a file that was left.
+fn Observer.true_excuses(self, volume: Volume, file: Node) -> List<Text> {
+  has_directory = volume.exists(@lost)
+  excuses = [
+    ("the volume has too few free blocks", @is_faulty or volume.free_blocks() == 0),
+    (
+      "the directory already has that name",
+      has_directory and volume.list(@lost).any(entry => entry.0 == "{file}"),
+    ),
+    (
+      "it still exists, but the directory for orphans was removed",
+      volume.exists(file) and not has_directory,
+    ),
+  ]
+
+  excuses.filter(excuse => excuse.1).map(excuse => "{file}: not salvaged: {excuse.0}")
 }
 
 // The names change just as the findings say.
