@@ -49,6 +49,10 @@ pub Finding is Shown {
       :name_removed(directory, name) => "{directory}: removed the dead name \"{name}\""
       :adopted(file) => "{file}: had no name, and now has one"
       :restored(file) => "{file}: its overwritten bytes were put back"
+
+      // This refusal is about the directory, but its own text would seem to be about the file.
+      :left(file, :gone) =>
+        "{file}: not salvaged: it still exists, but the directory for orphans was removed"
       :left(file, refusal) => "{file}: not salvaged: {refusal}"
     }
   }
