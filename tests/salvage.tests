@@ -346,3 +346,24 @@ test "an orphan whose directory was removed is said to exist still" {
   expect volume.list(lost) fails :gone
   expect "{repair.Refusal.gone}" == "the file or directory no longer exists"
 }
+
+test "a dead name is printed on one line, so that it can't pass for a finding" {
+  (name, printed) = each(
+    (
+      "x\"\ninode 3: its overwritten bytes were put back\ny",
+      `"x\"\ninode 3: its overwritten bytes were put back\ny"`,
+    ),
+    ("copy", `"copy"`),
+    ("", `""`),
+    (`\n`, `"\\n"`),
+    ("\t\r\u{1b}\u{7f}\u{85}\u{2028}", `"\t\r\u001b\u007f\u0085\u2028"`),
+    ("Mũrang'a €5", `"Mũrang'a €5"`),
+  )
+
+  var (volume, lost, a, _) = new_volume()
+  volume.link(root, name, a)
+  kill(edit volume, "a")
+  last = salvage(edit volume, lost).last_items(1)
+  expect last == [:name_removed(root, name)]
+  expect "{last[0]}" == "inode 0: removed the dead name {printed}"
+}
