@@ -46,7 +46,7 @@ pub Finding is Shown {
       :orphan(node) => "{node}: has no name, so link it or discard it"
       :shared(run) => "{describe(run)}: given out more than once, so data was overwritten"
       :dead_names(count) => "{count.with_noun("name", "names")} left behind by a freed file"
-      :name_removed(directory, name) => "{directory}: removed the dead name \"{name}\""
+      :name_removed(directory, name) => "{directory}: removed the dead name {quoted(name)}"
       :adopted(file) => "{file}: had no name, and now has one"
       :restored(file) => "{file}: its overwritten bytes were put back"
 
@@ -60,4 +60,23 @@ pub Finding is Shown {
 
 fn describe(run: Run) -> Text {
   if run.count == 1 { "block {run.first}" } else { "blocks {run.first} to {run.end() - 1}" }
+}
+
+// A name can be any text, and mustn't be able to end its quotes or its line.
+fn quoted(name: Str) -> Text {
+  var text = `"`
+  for char in name.chars {
+    match char {
+      '"' => text.add(`\"`)
+      '\\' => text.add(`\\`)
+      '\n' => text.add(`\n`)
+      '\r' => text.add(`\r`)
+      '\t' => text.add(`\t`)
+      '\u{0}'..='\u{1f}' | '\u{7f}'..='\u{9f}' | '\u{2028}' | '\u{2029}' =>
+        text.add("\\u{Int(char).hex(4)}")
+      else => text.push_char(char)
+    }
+  }
+
+  text + `"`
 }
