@@ -10,8 +10,8 @@ type Failure = too_slow | wrong_report | wrong_bytes | wrong_free_total
 // Each of the files was given `text`, this many times over.
 data Written { files: List<Node>, text: Text, times: Size = 1 }
 
-// A harmed volume, and what a salvage has to make of it.
-data Case { volume: Volume, written: List<Written>, report: List<Finding>, free_blocks: Size = 0 }
+// A harmed volume, and what a salvage has to make of it. None has a block to spare in the end.
+data Case { volume: Volume, written: List<Written>, report: List<Finding> }
 
 type Order = ledger_first | receipts_first
 
@@ -69,6 +69,20 @@ fn scattered_case(runs: Size) -> Case {
   Case { volume, written, report: [:restored(a)] }
 }
 
+// A file that's gone has overwritten every receipt, so no block has to move.
+fn receipts_case(block_size: Size, count: Size, text: Str) -> Case {
+  block_count = count * text.size.ceil_div(block_size)
+  var volume = Volume(Geometry { inode_count: count + 2, block_count, block_size })
+  files = create_receipts(edit volume, count)
+  for file in files { volume.append(file, text) }
+  for block in 0..block_count { volume.damage(:flip_block(u32(block))) }
+  volume.damage(:free_blocks(block_count))
+  fill(edit volume, block_count * block_size)
+  volume.remove(root, "filler")
+  report = files.map(file => Finding.restored(file))
+  Case { volume, written: [Written { files, text }], report }
+}
+
 // Returns how long each step of the last phase took.
 fn Case.salvage(edit self, budget: Budget) -> List<Duration> {
   @volume.start_salvage(root)
@@ -83,7 +97,7 @@ fn Case.salvage(edit self, budget: Budget) -> List<Duration> {
   }
 
   if report != @report { fail Failure.wrong_report }
-  if @volume.free_blocks() != @free_blocks { fail Failure.wrong_free_total }
+  if @volume.free_blocks() != 0 { fail Failure.wrong_free_total }
   for written in @written {
     if not written.files.all(file => written.matches(@volume.read(file))) {
       fail Failure.wrong_bytes
@@ -112,7 +126,7 @@ fn try_case(
     best = if run == 0 { times } else { List.filled_by(best.size, n => min(best[n], times[n])) }
     sorted = best.sorted()
     Console.print(
-      "{title}: {best.size.with_commas()} steps of {budget} in {best.sum()}, "
+      "{title}: {best.size.with_commas()} steps of {budget} in {times.sum()}, "
         + "99.9% {sorted[best.size * 999 / 1000]}, longest {sorted[best.size - 1]}"
     )
 
@@ -126,7 +140,10 @@ fn is_soon_over(times: [Duration]) -> Bool {
   times.sum() < 5s and times.count(time => time >= 1ms) * 1000 <= times.size
 }
 
+fn has_no_pause(times: [Duration]) -> Bool { times.all(time => time <= 1ms) }
+
 fn main() {
+  try_case("4,000,000 receipts", 1, has_no_pause, () => receipts_case(512, 4_000_000, "KES 500"))
   try_case("400,000 runs", 256, is_soon_over, () => scattered_case(400_000))
   for order in Order.all {
     try_case("100 MB, {order}", 256, is_soon_over, () => ledger_case(8, 100, 100_000, order))
