@@ -1,6 +1,7 @@
 // Salvages volumes on which a great many blocks were overwritten, and fails if the last phase is
 // slow, holds up the tills or leaves any harm. The largest takes 9 GB of memory.
 
+import random
 import repair { Budget, Finding, Geometry, Node, Volume, root }
 
 const receipt = "KES 500 from 0700000000 to till 123456"
@@ -142,7 +143,22 @@ fn is_soon_over(times: [Duration]) -> Bool {
 
 fn has_no_pause(times: [Duration]) -> Bool { times.all(time => time <= 1ms) }
 
+// Each doubling of the block size gets a case, with anything from one large file to many small
+// ones.
+fn try_drawn_cases() {
+  var rng = random.new(1)
+  for power in 6..14 {
+    block_size = (1 << power) + rng.below(1 << power)
+    blocks = 100_000_000 / block_size
+    count = max(blocks >> rng.below(20), 1)
+    text = "r".repeat(blocks / count * block_size - rng.below(block_size))
+    title = "{count.with_noun("file", "files")} on blocks of {block_size}"
+    try_case(title, 1, has_no_pause, () => receipts_case(block_size, count, text))
+  }
+}
+
 fn main() {
+  try_drawn_cases()
   try_case("4,000,000 receipts", 1, has_no_pause, () => receipts_case(512, 4_000_000, "KES 500"))
   try_case("400,000 runs", 256, is_soon_over, () => scattered_case(400_000))
   for order in Order.all {
