@@ -8,6 +8,7 @@ part proofs/blocks
 
 import ./extents { Extent, File }
 import ./inodes { Inodes, Owner }
+import ./originals { Originals }
 
 pub type Blocks {
   block_size: Size,
@@ -17,7 +18,7 @@ pub type Blocks {
   last_writers: List<Owner?>,
 
   // What an owner's block would hold if no other had written to it. A healthy volume needs none.
-  pub readonly originals: Map<Owner, List<u8>> = Map(),
+  pub readonly originals: Originals,
 } where block_size >= 1
   claim @bytes.size == @block_size * @last_writers.size
 
@@ -26,6 +27,7 @@ pub fn Blocks.new(block_count: Size, block_size: Size) -> Blocks {
     block_size,
     bytes: List.filled(block_count * block_size, u8(0)),
     last_writers: List.filled(block_count, none),
+    originals: Originals(block_size),
   }
 }
 
@@ -111,9 +113,9 @@ pub fn Blocks.write_tail(
   owner: Owner,
   block: Size,
   tail: [u8],
-  take original: List<u8>?,
+  original: List<u8>?,
 ) {
-  claim if old original is some(bytes) {
+  claim if original is some(bytes) {
     @written(owner, block) == bytes
   } else {
     tail.is_prefix_of(@written(owner, block))
@@ -122,7 +124,7 @@ pub fn Blocks.write_tail(
   claim @remember_others(old self, volume, owner)
 
   @write(volume, owner, block, 0, tail)
-  if take original is some(bytes) { @originals[owner] = bytes }
+  if original is some(bytes) { @originals.put(owner, bytes) }
 }
 
 // Writes the last bytes of a file that has already grown to hold them. It works backward, so that
@@ -179,7 +181,8 @@ pub fn Blocks.write_end(edit self, volume: Inodes, inode: Size, bytes: [u8]) {
 pub fn Blocks.put_back(edit self, volume: Inodes, owner: Owner, from: Size, to: Size) {
   claim @has_put_back(old self, volume, owner, from, to)
 
-  bytes = @originals.swap_remove(owner) else copy @contents(from)
+  bytes = copy (@originals.get(owner) else @contents(from))
+  @originals.remove(owner)
   @write(volume, owner, to, 0, bytes)
 }
 
@@ -195,7 +198,7 @@ pub fn Blocks.release(edit self, inode: Size, extent: Extent) {
   claim if (old @originals).is_empty() { @originals.is_empty() }
 
   if @originals.is_empty() { return }
-  for position in extent.start..extent.end() { @originals.swap_remove(Owner { inode, position }) }
+  for position in extent.start..extent.end() { @originals.remove(Owner { inode, position }) }
 }
 
 fn Blocks.contents(self, block: Size) -> [u8] { @bytes[@block_size * block..][..@block_size] }
@@ -220,7 +223,7 @@ fn Blocks.write(edit self, volume: Inodes, owner: Owner, block: Size, at: Size, 
 
   if @last_writers[block] is some(other) and other != owner {
     if volume.find_block(other) == block and not @originals.has(other) {
-      @originals[other] = copy @contents(block)
+      @originals.put(other, copy @contents(block))
     }
   }
 
@@ -231,5 +234,5 @@ fn Blocks.write(edit self, volume: Inodes, owner: Owner, block: Size, at: Size, 
   }
 
   proof scaling_keeps_order(block, @last_writers.size, @block_size)
-  if edit @originals.get(owner) is some(original) { original[at..][..bytes.size].copy_from(bytes) }
+  @originals.write(owner, at, bytes)
 }

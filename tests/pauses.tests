@@ -86,7 +86,7 @@ test "a salvage's step is short however many copies, dead names and shared block
   }
 
   volume.remove(root, "filler")
-  expect volume.blocks.originals.size == count
+  expect volume.blocks.originals.owners.size == count
 
   dead = volume.create_file(root, "dead")
   for n in 0..count { volume.link(root, "dead {n}", dead) }

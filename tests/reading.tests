@@ -47,7 +47,7 @@ fn Entry.expect_of(self, volume: Volume, file: Node) {
 
 // An original is kept only for a file that was written over, and only while it has the block.
 fn Ledger.expect_no_leak(self, volume: Volume) {
-  for owner, _ in volume.blocks.originals {
+  for owner in volume.blocks.originals.owners {
     file = volume.inodes.node_at(owner.inode)
     expect volume.inodes.find_block(owner) is not none and @entries[file].written_over.has(true)
   }

@@ -183,7 +183,7 @@ fn Observer.expect_salvaged(self, world: World) {
     if @reported.has(:left(file, :no_space)) { continue }
     expect world.reads(file)
       and calls.blocks_of(world.volume, file).all(block => truth.owners[block] == 1)
-    expect not world.volume.blocks.originals.any((owner, _) => owner.inode == file.index)
+    expect not world.volume.blocks.originals.owners.any(owner => owner.inode == file.index)
   }
 
   if @reported.all(finding => finding.is_corrected()) {
