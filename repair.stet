@@ -326,9 +326,18 @@ pub fn Volume.append(edit self, file: Node, bytes: [u8]) fails Refusal {
 
   prove if (old self).is_healthy() { counting.is_unharmed(@inodes) }
   prove @keeps_files_but(old self, file.index) and @inodes.has_same_nodes(old @inodes)
+  prove every earlier: List<u8> {
+    if (old self).was_written(file, earlier) {
+      @file_at(file).size == earlier.size
+        and @file_at(file).block_count() == @blocks.needed_for(size + bytes.size)
+        and @blocks.were_given(file.index, @file_at(file), earlier, 0)
+    }
+  }
+
   proof counting.unharmed_shares_nothing(@inodes)
 
   @write_end(file, bytes)
+  proof others_are_remembered(old self, self, file)
 }
 
 // Keeps the first `size` bytes of a file.
