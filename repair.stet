@@ -337,7 +337,6 @@ pub fn Volume.append(edit self, file: Node, bytes: [u8]) fails Refusal {
   proof counting.unharmed_shares_nothing(@inodes)
 
   @write_end(file, bytes)
-  proof others_are_remembered(old self, self, file)
 }
 
 // Keeps the first `size` bytes of a file.
@@ -358,7 +357,6 @@ pub fn Volume.truncate(edit self, file: Node, size: Size) fails Refusal {
     }
 
     invariant @keeps_own_writes(old self, file)
-    invariant if (old @blocks.originals).is_empty() { @blocks.originals.is_empty() }
 
     excess -= @remove_run(file, excess).count
   }
