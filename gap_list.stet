@@ -3,7 +3,8 @@
 // of them through the list takes time in step with its size.
 
 pub type GapList<Item: Plain> { cells: List<Item> = [], gap_start: Size = 0, gap_size: Size = 0 }
-  claim @gap_start + @gap_size <= @cells.size
+  // A gap always has an item after it, so the last item is as quick to reach as a plain list's.
+  claim @gap_start + @gap_size + Int(@gap_size > 0) <= @cells.size
 
 pub spec fn GapList.all(self) -> [Item] {
   opaque
@@ -25,11 +26,15 @@ pub fn GapList.at(self, index: Size) -> Item {
 }
 
 pub fn GapList.get(self, index: Size) -> Item? {
-  if index < @size() { @at(index) } else { none }
+  claim identical(result, @all().get(index))
+
+  @cells.get(@cell_of(index))
 }
 
 pub fn GapList.last(self) -> Item? {
-  if @size() > 0 { @at(@size() - 1) } else { none }
+  claim identical(result, @all().last())
+
+  @cells.last()
 }
 
 // Returns how many items pass a test, if those all come before the rest.
@@ -58,12 +63,13 @@ pub fn GapList.pop(edit self) -> Item? {
   claim identical(result, (old self).last())
   claim identical(@all(), (old self).all()[..max((old self).size() - 1, 0)])
 
-  if @gap_end() == @cells.size {
-    @cells.truncate(@gap_start)
+  item = @cells.pop()
+  if @gap_start + @gap_size >= @cells.size {
+    @cells.truncate(@cells.size - @gap_size)
     (@gap_start, @gap_size) = (0, 0)
   }
 
-  @cells.pop()
+  item
 }
 
 // Returns how many items it shifted.
@@ -71,6 +77,11 @@ pub fn GapList.insert(edit self, index: Size, item: Item) -> Size {
   require index <= @size()
 
   claim identical(@all(), (old self).all()[..index] + [item] + (old self).all()[index..])
+
+  if index == @size() {
+    @push(item)
+    return 0
+  }
 
   shifted = if @gap_size == 0 { @open_gap(index, item) } else { @move_gap(index) }
   @cells[index] = item
@@ -85,6 +96,11 @@ pub fn GapList.remove(edit self, index: Size) -> Size {
 
   claim identical(@all(), (old self).all()[..index] + (old self).all()[index + 1..])
 
+  if index == @size() - 1 {
+    _ = @pop()
+    return 0
+  }
+
   shifted = @move_gap(index)
   @gap_size += 1
   shifted
@@ -93,7 +109,7 @@ pub fn GapList.remove(edit self, index: Size) -> Size {
 // The gap gets a cell for every 8 items that this shifts, so each insertion's share is at most 8. A
 // wider one would take longer to open.
 fn GapList.open_gap(edit self, index: Size, filler: Item) -> Size {
-  proved require index <= @size() and @gap_size == 0
+  proved require index < @size() and @gap_size == 0
 
   claim identical(@all(), (old self).all()) and @gap_start == index and @gap_size >= 1
 
@@ -106,7 +122,7 @@ fn GapList.open_gap(edit self, index: Size, filler: Item) -> Size {
 }
 
 fn GapList.move_gap(edit self, index: Size) -> Size {
-  proved require index <= @size()
+  proved require index < @size()
 
   claim identical(@all(), (old self).all()) and @gap_start == index and @gap_size == old @gap_size
 
