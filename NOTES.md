@@ -18,6 +18,8 @@ None.
 12. `cancel` never changes a name, a byte, a link count or the free space, or whether a file reads, and never cuts a report short.
 13. Canceling is about as quick on ten million receipts as on ten.
 14. A check or a salvage that isn't canceled goes the same way, read for read, whatever was canceled before it.
+15. A finding's text is always one line, and two different names never print alike.
+16. A salvage's last phase takes time about in step with its reads, however large or scattered the files are, and in whichever order they were created. Its steps are short, but for README.md's three exceptions.
 
 ## Other rules
 The owner has settled these seven.
@@ -29,7 +31,7 @@ The owner has settled these seven.
 - Using a node with another volume is the caller's mistake, and isn't refused.
 - The volume lives in memory, and so does a check's progress.
 
-The rest are this package's choices.
+The rest are this package's choices. The owner has kept those that REVIEWS.md asked about.
 - A link count is the number of names that lead to a node, so a directory's is 1. There are no `.` and `..` entries, and the root's one name is implied.
 - A name can be any text. Calls take a directory and a name, and not a path.
 - Removing an empty directory frees it, whatever its count says. A file is freed only when a removal takes its count to exactly 0, so a count that's too low can go negative.
@@ -40,6 +42,7 @@ The rest are this package's choices.
 - A check or a salvage that isn't stepped waits until it's canceled, and its hook goes on working.
 - If a salvage is canceled after it has put back a file's last wrong bytes but before it has said so, the file reads, and no salvage reports it as `:restored`.
 - A salvage removes a dead name that's in an orphan's way, so only a live one makes it `:name_taken`.
+- `:left(file, :gone)` prints that the file still exists, but the directory for orphans was removed. Any other `:left` prints its refusal's own text.
 - Of a shared block's owners, the one that a salvage reaches last stays. It doesn't go back to a file that it has left, even if there's room by then.
 - Like an append, a move off a shared block needs both the free total and the free map to say that there's room.
 - A file is reported as `:restored` when the salvage has been through its blocks, if it's still there. One that reads again but still shares a block is both `:restored` and `:left`.

@@ -32,9 +32,32 @@ This prints `inode 1: link count was 3, now 1`. demo/main.stet is a longer examp
 | Stop a check or a salvage | `cancel` |
 | Deal with one orphan | `link` to keep it, or `discard` |
 
-A refused call fails with a `Refusal` and changes nothing. To share a volume between cores, put it behind a lock, as in `locked port Store = Volume { append, start_check, step }`. A step then holds the lock just as any other call does (tests/sharing.tests).
+A refused call fails with a `Refusal` and changes nothing.
 
 **Use a node only with the volume that made it.** Another volume may take it for one of its own files, and read or change the wrong receipt. That isn't refused.
+
+## Behind a lock
+To share a volume between cores, put it behind a lock, and **pause after each step**:
+
+```stet
+locked port Store = Volume { append, is_checking, start_check, step }
+
+fn run_check() {
+  Store.start_check()
+  while Store.is_checking() {
+    for finding in Store.step(256).findings { Console.print("{finding}") }
+    _ = Timer.sleep(20us)  // This gives the tills their turn.
+  }
+}
+```
+A step holds the lock just as any other call does, but the lock doesn't make callers take turns. In a plain loop the checker takes it again before a waiting till has woken, so **the till waits for many steps, and not for one**. bench/waits.stet times one till's appends during a check of three million receipts, whose steps typically take 3 µs:
+
+| The checker | A typical append | 99% of appends | The whole check |
+|-|-|-|-|
+| In a plain loop | 40 to 50 µs | within 0.4 to 2 ms | 0.1 s |
+| With the pause | 1 µs | within 7 µs | 2.9 s |
+
+The check takes that much longer because Linux adds about 50 µs to each sleep. A larger budget ends it sooner, and makes a till that meets a step wait longer.
 
 ## Overwritten receipts
 A block that's wrongly marked free can be given to a second file, or to the same file twice, and its owners then write over each other. The rule is that **`read` is refused as `:overwritten` exactly when one of the file's bytes differs from what was written to it.** Otherwise it gives the bytes that were appended and not truncated away. That holds from the moment of the overwrite, with or without a check.
@@ -78,6 +101,8 @@ The volume's calls trust its tables, so damage can lose data until the swap. The
 | `:left(file, :no_space)` | No block was free, so it couldn't move off a shared one | No |
 | `:left(file, :name_taken)`, `:left(file, :gone)` | An orphan's name was in use, or the directory had been removed | No |
 
+A finding always prints as one line, and two different names never print alike. A name's double quote, backslash, newline, carriage return and tab print as `\"`, `\\`, `\n`, `\r` and `\t`. Any other character from U+0000 to U+001F or U+007F to U+009F, and U+2028 and U+2029, print as `\u` and four lowercase hex digits. The finding's value holds the name unchanged.
+
 All but one of a shared block's owners move to free blocks, which has no finding. No other block moves. A later salvage tries again at what was left. Like any call, a salvage trusts the tables, so a fault after its swap is left for the next one.
 
 Examining, moving or restoring one block is one read. Whatever calls come in between, the phase takes at most these reads, counted as it begins:
@@ -105,11 +130,21 @@ A canceled scan leaves its counts in the shadow tables, since emptying those wou
 ### What a salvage costs
 test/salvage.stet salvages a million receipts in one directory and a ledger of 100 MB, in blocks of 512 bytes, with 2,000 overwritten blocks, 1,000 dead names and 1,000 orphans. It files a receipt and adds to the ledger after each step. The last phase took 4.3 million reads, of a limit of 5.3 million, in about 0.1 s. A step of 256 reads typically took 4 µs, 99.9% took about 50 µs or less, and the longest took under 0.2 ms.
 
-Two things can make a step longer than its reads suggest:
-- **Moving a block out of a run** shifts the file's later runs along a list, and may grow that list. A step ends early once it has shifted 256 runs for each read of its budget. On files of 100 MB in up to 195,000 runs, with every run harmed, 99.9% of the steps took under 0.25 ms, and the longest took 4 ms.
-- **Linking an orphan** may grow the directory's hash table, as any new name may. At about a million names that took 33 ms, so give a salvage a directory of its own.
+The last phase's time grows in step with its reads, however large or scattered the files are. test/heavy_harm.stet times it:
 
-Each run takes 8 bytes more so that a salvage can find a block by its position. With the salvage's table, that makes the benchmark's ten million receipts take 3.9 GB where they took 3.5.
+| What was overwritten | Budget | The last phase | 99.9% of steps | The longest |
+|-|-|-|-|-|
+| An eighth of a ledger of 4 GB | 256 | 1.1 to 1.7 s | 0.14 ms | 0.4 ms |
+| 500,000 blocks of 8 bytes, in a ledger of 100 MB | 256 | 1.1 to 1.9 s | 0.22 ms | 0.5 ms |
+| All of a file of 400,000 runs | 256 | 0.3 s | 0.2 ms | 0.2 ms |
+| Four million receipts, none of which has to move | 1 | 2.7 s | 2 µs | 0.1 ms |
+
+Three things can make a step longer than its reads suggest:
+- **Moving a block** now and then shifts many of the file's runs along their list, to make room for the next moves or to bring that room along (gap_list.stet). A step ends early once it has shifted 256 runs for each read of its budget. With every run split, the longest step took 1.5 ms on a file of 400,000 runs, and 15 ms on one of four million.
+- **Linking an orphan** may grow the directory's hash table, as any new name may. At about a million names that took 33 ms, so give a salvage a directory of its own.
+- **Freeing small records by the million,** in a program that uses one core. Stet's runtime saves up freed memory and gives it back all at once, in whichever call frees the last piece. A step frees a dead name that it removes, the counts of a word that's no longer shared, and a record that the report had saved. With a million dead names, shared blocks or saved records there was no such pause. With four million there were one to three, of up to 3 ms, and with 16 million the longest took 5 ms. Putting back a block frees nothing that lasts, so it doesn't bring one on.
+
+Each run takes 8 bytes more so that a salvage can find a block by its position. Each inode takes 16 more, for where its list of runs has room. With the salvage's table, that makes the benchmark's ten million receipts take 4.3 GB in all, of which about 0.6 is for salvaging.
 
 ### What canceling costs
 test/cancel.stet cancels each phase, starts again where it can, and takes a step. On ten million receipts (give it that number), the three together took at most 2 µs.
@@ -117,8 +152,8 @@ test/cancel.stet cancels each phase, starts again where it can, and takes a step
 From a canceled scan until the next swap, each change and each scanned record also looks for a leftover. In the benchmark on ten million receipts, calls then took about 30% longer than with no check, and that next check took 0.9 s where a busy one takes 0.5. Its steps of 256 reads typically took 5 µs. The benchmark's memory grew by 0.2 GB, as the rest of the tables came into use.
 
 ### What verified reads cost
-- **Memory.** Each block takes 16 bytes more, which is 3% with blocks of 512 bytes. Each owner that's written over also takes a copy of the block and about 100 bytes, until it lets go of the block or is salvaged. A healthy volume has no copies.
-- **Appends and truncations** take time for the blocks that they touch. Appending 8 bytes and truncating them off again takes about 17 ns, whether the file has 356 bytes or 100 MB (test/large_file.stet). Keeping track of writers makes the benchmark's calls, on blocks of 8 bytes, about 5 to 20% slower.
+- **Memory.** Each block takes 16 bytes more, which is 3% with blocks of 512 bytes. Each owner that's written over also takes a copy of the block and a few dozen bytes, until it lets go of the block or is salvaged. The volume then keeps that memory for later copies, since giving it back would hold up a step. A healthy volume has no copies.
+- **Appends and truncations** take time for the blocks that they touch. Appending 8 bytes and truncating them off again takes about 19 ns, whether the file has 356 bytes or 100 MB (test/large_file.stet). Keeping track of writers makes the benchmark's calls, on blocks of 8 bytes, about 5 to 20% slower.
 - **While a volume has any copies,** reading, writing or freeing a block takes a lookup in a hash table. With 200,000 copies, that added about 3 ms to a call on 100 MB, and the append that last grew the table took 2 ms. With none, a read costs no more than `read_unverified`.
 
 ## What's proved
@@ -144,6 +179,7 @@ So what's proved is that a salvage loses nothing. That it undoes the harm, and t
 ### Steps
 - **A check ends within the reads given above, and so does a salvage's last phase.** Each step makes at least one read, and no call or fault raises the limit.
 - **A step makes no more reads than its budget, and never loops forever.** One read of a check counts or compares at most one record. One read of a salvage's last phase moves or restores at most one block, and takes the search for space at most one word further. A step returns at most 192 findings for each read.
+- **Dropping an overwritten block's copy frees no memory.**
 
 ### Canceling
 - **`cancel` changes no name, byte, link count or free space, nor whether a file reads.**
@@ -172,8 +208,9 @@ So what's proved is that a salvage loses nothing. That it undoes the harm, and t
 - **A small edit is about as fast on a large file as on a small one.**
 - **On a healthy volume, calls go as they would without a check.** They're compared with an unchecked twin.
 - **Old damage does no more harm after the swap.** No call changes a byte that it wasn't asked to, leaves a dead name or gives a block a second owner.
-- **A step's read hides no work that grows with the volume.** The memory that it asks for is held to a limit, on badly damaged volumes. A salvage has the two exceptions under "What a salvage costs".
-- **Findings have the right text,** and `is_corrected` is false of just those of a check's that the next check repeats, and of `:left`.
+- **A step's read hides no work that grows with the volume.** The memory that it asks for is held to a limit, on badly damaged volumes. Each read is also timed, in salvages of many sizes of block and file. There are the three exceptions under "What a salvage costs".
+- **A salvage's last phase takes time in step with its reads.** A pass through a file is held to a few shifted runs for each block, whichever blocks move and however a till edits its end, and large and scattered files are timed.
+- **Findings have the right text,** and `is_corrected` is false of just those of a check's that the next check repeats, and of `:left`. Any finding is one line, a name can be read back from it, and the reason that it gives for leaving a file is true.
 - **Several cores can share a volume behind a lock.**
 
 The proved rules are tested as well, against a separate stop-the-world recount. That's done among random calls and faults, which include calls on orphans and on nodes that are gone, and for every placing of two or three calls in two small checks.
