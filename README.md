@@ -144,7 +144,7 @@ Three things can make a step longer than its reads suggest:
 - **Linking an orphan** may grow the directory's hash table, as any new name may. At about a million names that took 33 ms, so give a salvage a directory of its own.
 - **Freeing small records by the million,** in a program that uses one core. Stet's runtime saves up freed memory and gives it back all at once, in whichever call frees the last piece. A step frees a dead name that it removes, the counts of a word that's no longer shared, and a record that the report had saved. With a million dead names, shared blocks or saved records there was no such pause. With four million there were one to three, of up to 3 ms, and with 16 million the longest took 5 ms. Putting back a block frees nothing that lasts, so it doesn't bring one on.
 
-Each run takes 8 bytes more so that a salvage can find a block by its position. Each inode takes 16 more, for where its list of runs has room. With the salvage's table, that makes the benchmark's ten million receipts take 4.3 GB in all, of which about 0.6 is for salvaging.
+Each run takes 8 bytes more so that a salvage can find a block by its position. Each inode takes 16 more, for where its list of runs has room. With the salvage's table, that makes the benchmark's ten million receipts take 4.1 GB where they took 3.5.
 
 ### What canceling costs
 test/cancel.stet cancels each phase, starts again where it can, and takes a step. On ten million receipts (give it that number), the three together took at most 2 µs.
