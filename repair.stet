@@ -337,6 +337,9 @@ pub fn Volume.append(edit self, file: Node, bytes: [u8]) fails Refusal {
   proof counting.unharmed_shares_nothing(@inodes)
 
   @write_end(file, bytes)
+
+  // No other file's blocks have changed. Without this step, the proof is only found now and then.
+  proof others_are_remembered(old self, self, file)
 }
 
 // Keeps the first `size` bytes of a file.

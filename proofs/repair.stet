@@ -46,6 +46,13 @@ spec fn Volume.keeps_files_but(self, before: Volume, inode: Size) -> Bool {
     and @blocks.remember_all_but(before.blocks, before.inodes, inode)
 }
 
+proof fn others_are_remembered(before: Volume, after: Volume, file: Node) {
+  require before.exists(file) and after.keeps_files_but(before, file.index)
+  require after.inodes.has_same_nodes(before.inodes)
+
+  claim every other: Node { other == file or after.remembers(before, other) }
+}
+
 spec fn Volume.keeps_files(self, before: Volume) -> Bool {
   @inodes.has_same_files(before.inodes) and identical(@blocks, before.blocks)
 }
